@@ -1,0 +1,132 @@
+// One line of a dump, such as `button #save "Save" labelledby=title disabled`.
+import scan
+import unicode
+
+// A state that's written without a value, such as `checked`, has the value "true".
+pub data State { key: Text, value: Text }
+
+pub data Element {
+  line: Int,
+  role: Text,
+  id: Text? = none,
+  label: Text? = none,  // A label with nothing to say counts as none.
+  labelled_by: List<Text> = [],
+  owns: List<Text> = [],
+  is_marked_hidden: Bool = false,
+  states: List<State> = [],
+}
+
+pub data SyntaxError { line: Int, message: Text }
+
+const word_chars = ascii_set_where(c => c is 'a'..='z' | 'A'..='Z' | '0'..='9' | '-' | '_')
+
+// Reads a line whose indentation has been removed.
+pub fn parse_element(text: Str, line: Int) -> Element {
+  var input = scan.new(text)
+  role = input.eat_while(word_chars)
+  if role.is_empty() {
+    fail SyntaxError { line, message: "expected a role, such as button" }
+  }
+
+  var element = Element { line, role: role.lower_ascii() }, keys = Set<Text>()
+  loop {
+    gap = input.eat_chars_while(c => c.is_space())
+    if input.is_at_end() or input.rest.starts_with("//") { return element }
+    if gap.is_empty() {
+      fail SyntaxError { line, message: "expected a space before {next_word(input)}" }
+    }
+
+    (key, value) = parse_attribute(edit input, line)
+    if keys.has(key) { fail SyntaxError { line, message: "{key} is given twice" } }
+    keys.add(key)
+    element.set(key, value)
+  }
+}
+
+fn parse_attribute(edit input: scan.Scanner, line: Int) -> (Text, Text) {
+  if input.eat("#") { return ("id", parse_value(edit input, line)) }
+  if input.peek() == '"' { return ("label", parse_value(edit input, line)) }
+
+  key = standard_key(input.eat_while(word_chars))
+  if key.is_empty() {
+    fail SyntaxError { line, message: "expected an attribute, but found {next_word(input)}" }
+  }
+
+  if input.eat("=") { return (key, parse_value(edit input, line)) }
+  if key is "id" | "label" | "labelledby" | "owns" {
+    fail SyntaxError { line, message: "{key} needs a value, as in {key}=x" }
+  }
+
+  (key, "true")
+}
+
+fn standard_key(written: Str) -> Text {
+  lower = written.lower_ascii()
+  key = lower.trim_prefix("aria-")
+  if key == "labeledby" { "labelledby" } else { key }
+}
+
+fn parse_value(edit input: scan.Scanner, line: Int) -> Text {
+  if not input.eat("\"") {
+    word = input.eat_chars_while(c => not c.is_space() and c != '"')
+    if word.is_empty() {
+      fail SyntaxError { line, message: "expected a value after = or #" }
+    }
+
+    return word
+  }
+
+  var value = ""
+  loop {
+    match input.next() {
+      none => fail SyntaxError { line, message: "a closing quote is missing" }
+      some('"') => return value
+      some('\\') => value.push_char(match input.next() {
+        some('"') => '"'
+        some('\\') => '\\'
+        some('n') => '\n'
+        some('t') => '\t'
+        else => fail SyntaxError { line, message: `a backslash must come before ", \, n or t` }
+      })
+      some(c) => value.push_char(c)
+    }
+  }
+}
+
+fn next_word(input: scan.Scanner) -> Text {
+  (word, _) = unicode.split_prefix_where(input.rest, c => not c.is_space())
+  if word.is_empty() { "nothing" } else { word }
+}
+
+fn Element.set(edit self, key: Str, value: Str) {
+  match key {
+    "id" => {
+      [id] = split_ids(value) else fail SyntaxError { line: @line, message: "expected one id" }
+      @id = id
+    }
+    "label" => @label = if is_silent(value) { none } else { unicode.words(value).join(" ") }
+    "labelledby" => @labelled_by = split_ids(value)
+    "owns" => @owns = split_ids(value)
+    "hidden" => @is_marked_hidden = match value.lower_ascii() {
+      "true" => true
+      "false" => false
+      else => fail SyntaxError { line: @line, message: "hidden must be true or false" }
+    }
+    else => @states.push(State { key, value })
+  }
+}
+
+fn split_ids(list: Str) -> List<Text> {
+  var ids = List<Text>()
+  for word in unicode.split_where(list, c => c.is_space() or c == ',') {
+    id = word.trim_prefix("#")
+    if not id.is_empty() { ids.push(id) }
+  }
+
+  ids
+}
+
+// A label of spaces or zero-width characters leaves a control as unnamed as no label does.
+fn is_silent(text: Str) -> Bool {
+  text.chars.all(c => c.is_space() or unicode.is_default_ignorable(c))
+}

@@ -1,0 +1,46 @@
+fn parsed(text: Str) -> Element { parse_element(text, 1) }
+
+fn problem(text: Str) -> Text {
+  _ = parsed(text) catch e { return e.message }
+  "no problem"
+}
+
+test "a line has a role, an id, a label, references and states" {
+  expect parsed(`button #save "Save" labelledby=a,b owns=c hidden pressed level=2 // why`)
+    == Element {
+      line: 1,
+      role: "button",
+      id: "save",
+      label: "Save",
+      labelled_by: ["a", "b"],
+      owns: ["c"],
+      is_marked_hidden: true,
+      states: [State { key: "pressed", value: "true" }, State { key: "level", value: "2" }],
+    }
+}
+
+test "ARIA's own spelling means the same" {
+  expect parsed(`Button id="Go" aria-label=Go ARIA-labelledby="a #b" aria-hidden="false"`)
+    == parsed(`button #Go "Go" labeledby=a,b`)
+}
+
+test "a label is unescaped, and its spaces are collapsed" {
+  expect parsed(`text " say \"hé\"\n\t// \\ "`).label == `say "hé" // \`
+}
+
+test "a label with nothing to say is no label" {
+  expect parsed("button \"{each("", "  ", "\u{a0}", "\u{200b} ")}\"").label is none
+}
+
+test "each mistake has a message" {
+  expect problem(`"Save"`) == "expected a role, such as button"
+  expect problem(`button"Save"`) == `expected a space before "Save"`
+  expect problem(`button [checked]`) == "expected an attribute, but found [checked]"
+  expect problem(`button "Save`) == "a closing quote is missing"
+  expect problem(`button "a\q"`) == `a backslash must come before ", \, n or t`
+  expect problem(`button "a" label=b`) == "label is given twice"
+  expect problem(`button owns`) == "owns needs a value, as in owns=x"
+  expect problem(`button owns= a`) == "expected a value after = or #"
+  expect problem(`button id="a b"`) == "expected one id"
+  expect problem(`button hidden=maybe`) == "hidden must be true or false"
+}
