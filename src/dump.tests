@@ -1,0 +1,29 @@
+test "indentation of any width gives each element its parent" {
+  step = each(" ", "    ", "\t", "\u{a0}\u{a0}")
+  margin = each("", "  ")
+  lines = ["main", "{step}list", "{step}{step}listitem", "{step}button", "dialog"]
+  dump = parse_dump(lines.map(line => "{margin}{line}").join("\n"))
+  expect dump.parents == [none, 0, 1, 0, none]
+}
+
+test "blank lines, comments, CR LF and a byte-order mark are skipped, but lines are counted" {
+  dump = parse_dump("\u{feff}// A dump\r\nmain\r\n   \r\n // why\r\n  button\r\n")
+  expect dump.elements.map(element => element.line) == [2, 5]
+  expect dump.parents == [none, 0]
+  expect parse_dump("").elements.is_empty()
+}
+
+test "indentation that doesn't line up is refused" {
+  text = each("a\n    b\n  c", "a\n\tb\n    c", " a\n b\nc")
+  expect parse_dump(text) fails SyntaxError { line: 3, .. }
+}
+
+test "whatever is inside a hidden element is hidden" {
+  dump = parse_dump("a\n b hidden\n  c hidden=false\n   d\n e")
+  expect dump.is_hidden == [false, true, true, true, false]
+}
+
+test "an id stands for the first element that has it" {
+  dump = parse_dump("a\nb #x\nc #x")
+  expect dump.find("x") == 1 and dump.find("X") is none
+}
