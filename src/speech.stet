@@ -1,0 +1,33 @@
+// What a screen reader says for one element: its name, its role, and then its states.
+import ./element { Element, State }
+
+pub fn announce(element: Element, name: Str?) -> Text {
+  var parts = List<Text>()
+  if name is some(text) { parts.push(quoted(text)) }
+  if element.role is not "text" | "generic" | "none" | "presentation" { parts.push(element.role) }
+  parts.append(element.states.filter_map(state => spoken_state(state)))
+  if parts.is_empty() { "(silent {element.role})" } else { parts.join(", ") }
+}
+
+pub fn quoted(text: Str) -> Text { `"` + text.replace(`\`, `\\`).replace(`"`, `\"`) + `"` }
+
+fn spoken_state(state: State) -> Text? {
+  if state.key == "value" { return "value {quoted(state.value)}" }
+  if is_other_reference(state.key) { return none }
+
+  match state.value.lower_ascii() {
+    "true" => state.key
+    "false" => match state.key {
+      "checked" | "pressed" | "selected" => "not {state.key}"
+      "expanded" => "collapsed"
+      else => none
+    }
+    "mixed" => "partly {state.key}"
+    else => "{state.key} {state.value}"
+  }
+}
+
+// These hold ids, which nobody hears, and they change neither a name nor the reading order.
+fn is_other_reference(key: Str) -> Bool {
+  key is "activedescendant" | "controls" | "describedby" | "details" | "errormessage" | "flowto"
+}
