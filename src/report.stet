@@ -1,12 +1,13 @@
 // All that the command prints about a dump.
 import ./dump { Dump }
+import ./ownership { Ownership }
 import ./speech { announce }
 import ./tree { Tree }
 
 pub type Report { dump: Dump, reading_order: List<Size> }
 
 pub fn Report.new(take dump: Dump) -> Report {
-  reading_order = Tree(dump).reading_order(dump)
+  reading_order = Tree(Ownership(dump)).reading_order(dump)
   Report { dump, reading_order }
 }
 

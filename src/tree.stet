@@ -1,5 +1,6 @@
 // The tree that a screen reader walks.
 import ./dump { Dump }
+import ./ownership { Ownership }
 
 pub type Tree {
   // Each element's children, in reading order.
@@ -8,10 +9,14 @@ pub type Tree {
   pub readonly order: List<Size>,
 }
 
-pub fn Tree.new(dump: Dump) -> Tree {
-  var top = List<Size>(), children = List.filled(dump.elements.size, List<Size>())
-  for index, parent in dump.parents {
-    if parent is some(above) { children[above].push(index) } else { top.push(index) }
+pub fn Tree.new(ownership: Ownership) -> Tree {
+  var top = List<Size>(), children = List.filled(ownership.parents.size, List<Size>())
+  for index in ownership.sibling_order() {
+    if ownership.parents[index] is some(above) {
+      children[above].push(index)
+    } else {
+      top.push(index)
+    }
   }
 
   order = depth_first(top, children)
