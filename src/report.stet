@@ -1,22 +1,25 @@
 // All that the command prints about a dump.
 import ./dump { Dump }
+import ./names { Names }
 import ./ownership { Ownership }
 import ./speech { announce }
 import ./tree { Tree }
 
-pub type Report { dump: Dump, reading_order: List<Size> }
+pub type Report { dump: Dump, names: Names, reading_order: List<Size> }
 
 pub fn Report.new(take dump: Dump) -> Report {
-  reading_order = Tree(Ownership(dump)).reading_order(dump)
-  Report { dump, reading_order }
+  tree = Tree(Ownership(dump))
+  names = Names(dump, tree)
+  reading_order = tree.reading_order(dump)
+  Report { dump, names, reading_order }
 }
 
 // Passes the report to `print` a line at a time, since it can be far longer than the dump.
 pub fn Report.write<E>(self, print: fn(Str) fails E) fails E {
   print("Transcript ({@reading_order.size})")
   for index in @reading_order {
-    element = @dump.elements[index]
-    print(@row(index, announce(element, element.label)))
+    name = @names.name(@dump, index)
+    print(@row(index, announce(@dump.elements[index], name?.text)))
   }
 }
 

@@ -1,0 +1,84 @@
+// Works out each element's spoken name, and where it came from.
+import ./dump { Dump }
+import ./phrases { PhraseId, Phrases, Piece }
+import ./roles { kind_of }
+import ./tree { Tree }
+
+pub table Source   | description: Str {
+  referenced_label | "referenced label"
+  own_label        | "own label"
+  children         | "children's text"
+}
+
+pub data Name { text: Text, source: Source, pieces: List<Piece> }
+
+data Choice { source: Source, phrase: PhraseId }
+
+pub type Names { phrases: Phrases, choices: List<Choice?> }
+
+// There are two passes, each from the leaves up. The first finds what each element supplies when
+// it's referenced. That never follows a reference, so references can't go round in a circle.
+pub fn Names.new(dump: Dump, tree: Tree) -> Names {
+  count = dump.elements.size
+  var phrases = Phrases()
+  var own = List<PhraseId?>.filled(count, none), supplied = List<PhraseId?>.filled(count, none)
+  for index in reverse tree.order {
+    if dump.elements[index].label is not none { own[index] = phrases.label(index) }
+    parts = speaking_children(dump, tree, index).filter_map(child => supplied[child])
+    supplied[index] = own[index] else phrases.join(parts)
+  }
+
+  var choices = List<Choice?>.filled(count, none)
+  for index in reverse tree.order {
+    referenced = join_references(edit phrases, dump, supplied, index)
+    parts = speaking_children(dump, tree, index).filter_map(child => choices[child]?.phrase)
+    choices[index] = choose(referenced, own[index], phrases.join(parts))
+  }
+
+  Names { phrases, choices }
+}
+
+fn choose(referenced: PhraseId?, own: PhraseId?, children: PhraseId?) -> Choice? {
+  if referenced is some(phrase) { return Choice { source: :referenced_label, phrase } }
+  if own is some(phrase) { return Choice { source: :own_label, phrase } }
+  Choice { source: :children, phrase: try children }
+}
+
+// A visible element's hidden children add nothing to its text. A hidden element is only ever heard
+// as a referenced label, and then all that's in it counts.
+fn speaking_children(dump: Dump, tree: Tree, index: Size) -> List<Size> {
+  tree.children[index].filter(child => dump.is_hidden[index] or not dump.is_hidden[child])
+}
+
+fn join_references(
+  edit phrases: Phrases,
+  dump: Dump,
+  supplied: [PhraseId?],
+  index: Size,
+) -> PhraseId? {
+  var parts = List<PhraseId>()
+  for id in dump.elements[index].labelled_by {
+    if dump.find(id) is some(target) and supplied[target] is some(phrase) {
+      parts.push(phrases.reference(target, phrase))
+    }
+  }
+
+  phrases.join(parts)
+}
+
+// A container passes its children's text up to a control around it, but isn't named by that text.
+fn Names.choice(self, dump: Dump, index: Size) -> Choice? {
+  choice = try @choices[index]
+  is_named_by_children = kind_of(dump.elements[index].role).is_named_by_children
+  if choice.source == :children and not is_named_by_children { none } else { choice }
+}
+
+pub fn Names.name(self, dump: Dump, index: Size) -> Name? {
+  choice = try @choice(dump, index)
+  pieces = @phrases.pieces(choice.phrase)
+  Name { text: pieces.map(piece => text_of(dump, piece)).join(" "), source: choice.source, pieces }
+}
+
+pub fn text_of(dump: Dump, piece: Piece) -> Text {
+  dump.elements[piece.element].label else panic("only an element with a label becomes a piece")
+}

@@ -1,0 +1,53 @@
+// The text of names, kept as a graph so that names can share it. A label's subtree is then walked
+// once, however many controls refer to it, and a name costs nothing until it's spelled out.
+
+pub type PhraseId = Size
+
+// No phrase is empty. Where there's nothing to say, there's no phrase.
+type Phrase =
+  | label(element: Size)
+  | reference(target: Size, phrase: PhraseId)
+  | sequence(List<PhraseId>)
+
+pub type Phrases { all: List<Phrase> = [] }
+
+// One element's label as a part of a name. `through` is the referenced element that led to it.
+pub data Piece { element: Size, through: Size? }
+
+pub fn Phrases.new() -> Phrases { Phrases {} }
+
+pub fn Phrases.label(edit self, element: Size) -> PhraseId { @add(:label(element)) }
+
+pub fn Phrases.reference(edit self, target: Size, phrase: PhraseId) -> PhraseId {
+  @add(:reference(target, phrase))
+}
+
+pub fn Phrases.join(edit self, take parts: List<PhraseId>) -> PhraseId? {
+  match parts.size {
+    0 => none
+    1 => parts[0]  // This way, wrappers around a text add no steps to spelling it out.
+    else => @add(:sequence(parts))
+  }
+}
+
+fn Phrases.add(edit self, take phrase: Phrase) -> PhraseId {
+  @all.push(phrase)
+  @all.size - 1
+}
+
+// Spells a phrase out. A part that it reaches twice only counts the first time.
+pub fn Phrases.pieces(self, start: PhraseId) -> List<Piece> {
+  var pieces = List<Piece>(), seen = Set<PhraseId>()
+  var waiting: List<(PhraseId, Size?)> = [(start, none)]
+  while waiting.pop() is some((id, through)) {
+    if seen.has(id) { continue }
+    seen.add(id)
+    match @all[id] {
+      :label(element) => pieces.push(Piece { element, through })
+      :reference(target, phrase) => waiting.push((phrase, target))
+      :sequence(parts) => for part in reverse parts { waiting.push((part, through)) }
+    }
+  }
+
+  pieces
+}

@@ -1,0 +1,37 @@
+// What each role means for naming.
+
+// A field is a control that a browser wouldn't name from its children.
+pub table Kind | is_control: Bool | is_named_by_children: Bool {
+  control      | true             | true
+  field        | true             | true
+  content      | false            | true
+  structure    | false            | false
+  unknown      | false            | false
+}
+
+pub fn kind_of(role: Str) -> Kind {
+  match role {
+    "button" | "checkbox" | "link" | "menuitem" | "menuitemcheckbox" | "menuitemradio" => :control
+    "option" | "radio" | "switch" | "tab" | "treeitem" => :control
+    "combobox" | "listbox" | "searchbox" | "slider" | "spinbutton" | "textbox" => :field
+    "cell" | "columnheader" | "gridcell" | "heading" | "rowheader" | "text" | "tooltip" => :content
+    else => if structure_roles.has(role) { :structure } else { :unknown }
+  }
+}
+
+// The rest of ARIA's roles, and `label`, which browsers' dumps have.
+const structure_roles: Set<Text> = Set.of(
+  """
+    alert alertdialog application article banner blockquote caption code comment complementary
+    contentinfo definition deletion dialog directory document emphasis feed figure form generic grid
+    group image img insertion label list listitem log main mark marquee math menu menubar meter
+    navigation none note paragraph presentation progressbar radiogroup region row rowgroup scrollbar
+    search separator status strong subscript suggestion superscript table tablist tabpanel term time
+    timer toolbar tree treegrid
+    """.words()
+    .map(role => "{role}")
+)
+
+expect kind_of("tab") == :control and kind_of("slider") == :field and kind_of("text") == :content
+expect kind_of("alert") == :structure and kind_of("treegrid") == :structure
+expect kind_of("buton") == :unknown
