@@ -16,6 +16,11 @@ pub data Element {
   states: List<State> = [],
 }
 
+// How a report refers to the element, as in `button #save`.
+pub fn Element.title(self) -> Text {
+  if @id is some(id) { "{@role} #{id}" } else { @role }
+}
+
 pub data SyntaxError { line: Int, message: Text }
 
 const word_chars = ascii_set_where(c => c is 'a'..='z' | 'A'..='Z' | '0'..='9' | '-' | '_')

@@ -6,11 +6,12 @@ import ./dump { parse_dump }
 import ./report { Report, printable }
 
 // Prints what a screen reader would encounter in an indented dump of interface elements.
-// Reads standard input if FILE is - or is left out.
+// Reads standard input if FILE is - or is left out. Exits with 1 if a control is unnamed.
 data Options { file: cli.FileOrDash? }
 
 Options is cli.Cli { file as "FILE" }
 
+const exit_unnamed_controls: u8 = 1
 const exit_bad_input: u8 = 2
 const exit_output_lost: u8 = 3
 
@@ -30,7 +31,7 @@ fn main() -> u8 {
     return complain(exit_output_lost, "the output is incomplete: {e}")
   }
 
-  0
+  if report.unnamed.is_empty() { 0 } else { exit_unnamed_controls }
 }
 
 fn complain(exit_code: u8, message: Str) -> u8 {

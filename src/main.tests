@@ -8,6 +8,11 @@ const small_report = """
     line 1  main
     line 2  "Go", button
 
+  Name sources (1)
+    line 2  button: "Go" from own label
+
+  Unnamed controls (0)
+
   """
 
 fn with_tool(scene: fn()) {
@@ -20,6 +25,15 @@ test "a dump is read from a file or from standard input" with scenarios {
     expect run_command("", input: small_dump) == CommandResult { stdout: small_report }
     expect run_command("-", input: small_dump) == CommandResult { stdout: small_report }
     expect run_command("--help").stdout.contains("usage")
+  })
+}
+
+test "an unnamed control exits with 1, unless it's hidden" with scenarios {
+  with_tool(() => {
+    run = run_command("", input: "button #x")
+    expect run.exit_code == 1 and run.stdout.contains("controls (1)\n  line 1  button #x\n")
+    expect run_command("", input: "button #x hidden").exit_code == 0
+    expect run_command("", input: "").exit_code == 0
   })
 }
 

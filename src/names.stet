@@ -73,6 +73,9 @@ fn Names.choice(self, dump: Dump, index: Size) -> Choice? {
   if choice.source == :children and not is_named_by_children { none } else { choice }
 }
 
+// Returns none if the element has no name.
+pub fn Names.source(self, dump: Dump, index: Size) -> Source? { @choice(dump, index)?.source }
+
 pub fn Names.name(self, dump: Dump, index: Size) -> Name? {
   choice = try @choice(dump, index)
   pieces = @phrases.pieces(choice.phrase)

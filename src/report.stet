@@ -1,26 +1,91 @@
 // All that the command prints about a dump.
 import ./dump { Dump }
-import ./names { Names }
+import ./names { Name, Names, text_of }
 import ./ownership { Ownership }
-import ./speech { announce }
+import ./phrases { Piece }
+import ./roles { kind_of }
+import ./speech { announce, quoted }
 import ./tree { Tree }
 
-pub type Report { dump: Dump, names: Names, reading_order: List<Size> }
+pub type Report {
+  dump: Dump,
+  names: Names,
+  reading_order: List<Size>,
+  pub readonly unnamed: List<Size>,
+}
 
 pub fn Report.new(take dump: Dump) -> Report {
   tree = Tree(Ownership(dump))
   names = Names(dump, tree)
   reading_order = tree.reading_order(dump)
-  Report { dump, names, reading_order }
+  unnamed = reading_order.filter(index => is_unnamed_control(dump, names, index))
+  Report { dump, names, reading_order, unnamed }
+}
+
+fn is_unnamed_control(dump: Dump, names: Names, index: Size) -> Bool {
+  kind_of(dump.elements[index].role).is_control and names.source(dump, index) is none
 }
 
 // Passes the report to `print` a line at a time, since it can be far longer than the dump.
 pub fn Report.write<E>(self, print: fn(Str) fails E) fails E {
+  @write_transcript(print)
+  @write_sources(print)
+  print("\nUnnamed controls ({@unnamed.size})")
+  for index in @unnamed { print(@row(index, @dump.elements[index].title())) }
+}
+
+fn Report.write_transcript<E>(self, print: fn(Str) fails E) fails E {
   print("Transcript ({@reading_order.size})")
+
+  // A screen reader doesn't repeat text that it has just said as the name of an element around it.
+  var read_with_line = Map<Size, Int>()
   for index in @reading_order {
+    element = @dump.elements[index]
+    if element.role == "text" and read_with_line.get(index) is some(line) {
+      print(@row(index, "(text read with line {line})"))
+      continue
+    }
+
     name = @names.name(@dump, index)
-    print(@row(index, announce(@dump.elements[index], name?.text)))
+    print(@row(index, announce(element, name?.text)))
+    if name is some(Name { source: :children, pieces, .. }) {
+      for piece in pieces {
+        if piece.through is none { read_with_line[piece.element] = element.line }
+      }
+    }
   }
+}
+
+fn Report.write_sources<E>(self, print: fn(Str) fails E) fails E {
+  named = @reading_order.filter(index => @has_name_to_trace(index))
+  print("\nName sources ({named.size})")
+  for index in named {
+    name = @names.name(@dump, index) else panic("an element with a source has a name")
+    title = @dump.elements[index].title()
+    print(@row(index, "{title}: {quoted(name.text)} from {name.source.description}"))
+    if name.source == :own_label { continue }
+    for piece in name.pieces { print("    {printable(@describe(piece))}") }
+  }
+}
+
+// Plain text isn't worth listing as its own source.
+fn Report.has_name_to_trace(self, index: Size) -> Bool {
+  source = @names.source(@dump, index) else return false
+  source != :own_label or @dump.elements[index].role != "text"
+}
+
+fn Report.describe(self, piece: Piece) -> Text {
+  var text = "- {quoted(text_of(@dump, piece))} is {@locate(piece.element)}"
+  if piece.through is some(target) and target != piece.element {
+    text.add(", inside {@locate(target)}")
+  }
+
+  text
+}
+
+fn Report.locate(self, index: Size) -> Text {
+  element = @dump.elements[index]
+  "{if @dump.is_hidden[index] { "hidden " } else { "" }}{element.title()} on line {element.line}"
 }
 
 // Puts an element's line number before some text about it.

@@ -1,9 +1,15 @@
 // What a screen reader says for one element: its name, its role, and then its states.
 import ./element { Element, State }
+import ./roles { kind_of }
 
 pub fn announce(element: Element, name: Str?) -> Text {
   var parts = List<Text>()
-  if name is some(text) { parts.push(quoted(text)) }
+  if name is some(text) {
+    parts.push(quoted(text))
+  } else if kind_of(element.role).is_control {
+    parts.push("(unnamed)")
+  }
+
   if element.role is not "text" | "generic" | "none" | "presentation" { parts.push(element.role) }
   parts.append(element.states.filter_map(state => spoken_state(state)))
   if parts.is_empty() { "(silent {element.role})" } else { parts.join(", ") }

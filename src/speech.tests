@@ -7,7 +7,12 @@ fn said(line: Str) -> Text {
 
 test "the name comes first, then the role and the states" {
   expect said(`heading level=2 "A \"b\" \\"`) == `"A \"b\" \\", heading, level 2`
-  expect said(`textbox required value=true describedby=hint`) == `textbox, required, value "true"`
+  expect said(`textbox "A" required value=true describedby=hint`)
+    == `"A", textbox, required, value "true"`
+}
+
+test "only a control is called unnamed" {
+  expect said("button") == "(unnamed), button" and said("list") == "list"
 }
 
 test "text and plain containers have no role to say" {
@@ -16,6 +21,6 @@ test "text and plain containers have no role to say" {
 }
 
 test "a state that's off is only said where a user would hear it" {
-  expect said("checkbox checked=false disabled=false") == "checkbox, not checked"
-  expect said("button expanded=False pressed=mixed") == "button, collapsed, partly pressed"
+  expect said(`checkbox "A" checked=false disabled=false`) == `"A", checkbox, not checked`
+  expect said(`button "A" expanded=False pressed=mixed`) == `"A", button, collapsed, partly pressed`
 }
