@@ -37,6 +37,16 @@ test "an unnamed control exits with 1, unless it's hidden" with scenarios {
   })
 }
 
+test "warnings come last, and don't change the exit code" with scenarios {
+  with_tool(() => {
+    run = run_command("", input: "main owns=x")
+    expect run.exit_code == 0
+    expect run.stdout.ends_with(
+      "\n\nWarnings (1)\n  line 1  owns #x is ignored: no element has that id\n"
+    )
+  })
+}
+
 test "input that can't be read exits with 2, and prints no report" with scenarios {
   with_tool(() => {
     expect run_command("x")

@@ -14,7 +14,7 @@ pub data Name { text: Text, source: Source, pieces: List<Piece> }
 
 data Choice { source: Source, phrase: PhraseId }
 
-pub type Names { phrases: Phrases, choices: List<Choice?> }
+pub type Names { phrases: Phrases, supplied: List<PhraseId?>, choices: List<Choice?> }
 
 // There are two passes, each from the leaves up. The first finds what each element supplies when
 // it's referenced. That never follows a reference, so references can't go round in a circle.
@@ -35,7 +35,7 @@ pub fn Names.new(dump: Dump, tree: Tree) -> Names {
     choices[index] = choose(referenced, own[index], phrases.join(parts))
   }
 
-  Names { phrases, choices }
+  Names { phrases, supplied, choices }
 }
 
 fn choose(referenced: PhraseId?, own: PhraseId?, children: PhraseId?) -> Choice? {
@@ -72,6 +72,9 @@ fn Names.choice(self, dump: Dump, index: Size) -> Choice? {
   is_named_by_children = kind_of(dump.elements[index].role).is_named_by_children
   if choice.source == :children and not is_named_by_children { none } else { choice }
 }
+
+// Whether a reference to this element gets any text.
+pub fn Names.supplies_label(self, index: Size) -> Bool { @supplied[index] is not none }
 
 // Returns none if the element has no name.
 pub fn Names.source(self, dump: Dump, index: Size) -> Source? { @choice(dump, index)?.source }

@@ -6,20 +6,24 @@ import ./phrases { Piece }
 import ./roles { kind_of }
 import ./speech { announce, quoted }
 import ./tree { Tree }
+import ./warnings { Warning, find_warnings }
 
 pub type Report {
   dump: Dump,
   names: Names,
   reading_order: List<Size>,
   pub readonly unnamed: List<Size>,
+  warnings: List<Warning>,
 }
 
 pub fn Report.new(take dump: Dump) -> Report {
-  tree = Tree(Ownership(dump))
+  ownership = Ownership(dump)
+  tree = Tree(ownership)
   names = Names(dump, tree)
   reading_order = tree.reading_order(dump)
   unnamed = reading_order.filter(index => is_unnamed_control(dump, names, index))
-  Report { dump, names, reading_order, unnamed }
+  warnings = find_warnings(dump, ownership, names)
+  Report { dump, names, reading_order, unnamed, warnings }
 }
 
 fn is_unnamed_control(dump: Dump, names: Names, index: Size) -> Bool {
@@ -32,6 +36,10 @@ pub fn Report.write<E>(self, print: fn(Str) fails E) fails E {
   @write_sources(print)
   print("\nUnnamed controls ({@unnamed.size})")
   for index in @unnamed { print(@row(index, @dump.elements[index].title())) }
+
+  if @warnings.is_empty() { return }
+  print("\nWarnings ({@warnings.size})")
+  for warning in @warnings { print(@row(warning.element, warning.message)) }
 }
 
 fn Report.write_transcript<E>(self, print: fn(Str) fails E) fails E {

@@ -1,0 +1,58 @@
+// What in a dump had no effect, or not the effect that its author may expect.
+import ./dump { Dump }
+import ./names { Names }
+import ./ownership { Ownership }
+import ./roles { kind_of }
+
+pub data Warning { element: Size, message: Text }
+
+// The warnings are in the order of the dump's lines.
+pub fn find_warnings(dump: Dump, ownership: Ownership, names: Names) -> List<Warning> {
+  var warnings = List<Warning>()
+  for index in 0..dump.elements.size {
+    for message in element_warnings(dump, names, index) {
+      warnings.push(Warning { element: index, message })
+    }
+  }
+
+  for link in ownership.ignored {
+    message = "owns #{link.id} is ignored: {link.refusal.explanation}"
+    warnings.push(Warning { element: link.owner, message })
+  }
+
+  warnings.sort_by_int(warning => warning.element)
+  warnings
+}
+
+fn element_warnings(dump: Dump, names: Names, index: Size) -> List<Text> {
+  element = dump.elements[index]
+  var messages = List<Text>()
+  if element.id is some(id) and dump.find(id) is some(first) and first != index {
+    messages.push(
+      "#{id} is already the id of line {dump.elements[first].line}, which references use"
+    )
+  }
+
+  // Nobody hears a hidden element's role or its own name.
+  if dump.is_hidden[index] { return messages }
+
+  kind = kind_of(element.role)
+  if kind == :unknown {
+    messages.push("{element.role} isn't a known role, so it isn't checked for a name")
+  }
+
+  if kind == :field and names.source(dump, index) == :children {
+    messages.push("a browser wouldn't name this {element.role} from its children's text")
+  }
+
+  messages + element.labelled_by.filter_map(id => reference_warning(dump, names, index, id))
+}
+
+fn reference_warning(dump: Dump, names: Names, index: Size, id: Str) -> Text? {
+  target = dump.find(id) else return "labelledby #{id} is ignored: no element has that id"
+  if target != index and not dump.elements[target].labelled_by.is_empty() {
+    return "labelledby #{id} leads to another labelledby, which isn't followed"
+  }
+
+  if names.supplies_label(target) { none } else { "labelledby #{id} supplies no text" }
+}

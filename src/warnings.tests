@@ -1,0 +1,32 @@
+import ./dump { parse_dump }
+import ./tree { Tree }
+
+fn warned(text: Str) -> List<Text> {
+  dump = parse_dump(text)
+  ownership = Ownership(dump)
+  warnings = find_warnings(dump, ownership, Names(dump, Tree(ownership)))
+  warnings.map(warning => "{dump.elements[warning.element].line}: {warning.message}")
+}
+
+test "a reference that leads nowhere, to nothing or to another reference" {
+  expect warned("button labelledby=gone,empty,next\ntext #empty\ntext #next \"A\" labelledby=next")
+    == [
+      "1: labelledby #gone is ignored: no element has that id",
+      "1: labelledby #empty supplies no text",
+      "1: labelledby #next leads to another labelledby, which isn't followed",
+    ]
+}
+
+test "an ignored link, a repeated id and an unknown role, in the order of their lines" {
+  expect warned("main #a owns=a\nmain #a hidden\nbuton\nbuton hidden labelledby=gone") == [
+    "1: owns #a is ignored: it would put an element inside itself",
+    "2: #a is already the id of line 1, which references use",
+    "3: buton isn't a known role, so it isn't checked for a name",
+  ]
+}
+
+test "a field that only its children name" {
+  expect warned("listbox\n option \"Red\"")
+    == ["1: a browser wouldn't name this listbox from its children's text"]
+  expect warned("listbox \"Color\"\n option\n  text \"Red\"").is_empty()
+}
