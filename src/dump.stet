@@ -9,11 +9,27 @@ pub type Dump {
   pub readonly is_hidden: List<Bool> = [],
   index_by_id: Map<Text, Size> = Map(),
 }
+  claim @parents.size == @elements.size and @is_hidden.size == @elements.size
+  claim every _, index in @index_by_id { index < @elements.size }
+  claim every index, parent in @parents {
+    if parent is some(above) { above < index }
+  }
+  // An element is hidden exactly if it says so, or is written inside one that's hidden.
+  claim every index, parent in @parents {
+    @is_hidden[index]
+      == (@elements[index].is_marked_hidden or (parent is some(above) and @is_hidden[above]))
+  }
 
 // Returns the first element that has this id.
-pub fn Dump.find(self, id: Str) -> Size? { @index_by_id.get(id) }
+pub fn Dump.find(self, id: Str) -> Size? {
+  claim if result is some(index) { index < @elements.size }
+
+  @index_by_id.get(id)
+}
 
 fn Dump.add(edit self, take element: Element, parent: Size?) {
+  require if parent is some(above) { above < @elements.size }
+
   if element.id is some(id) and not @index_by_id.has(id) { @index_by_id[id] = @elements.size }
   @is_hidden.push(element.is_marked_hidden or (parent is some(above) and @is_hidden[above]))
   @parents.push(parent)

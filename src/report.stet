@@ -5,7 +5,7 @@ import ./ownership { Ownership }
 import ./phrases { Piece }
 import ./roles { kind_of }
 import ./speech { announce, quoted }
-import ./tree { Tree }
+import ./tree { Tree, visits_each_visible_once }
 import ./warnings { Warning, find_warnings }
 
 pub type Report {
@@ -15,6 +15,7 @@ pub type Report {
   pub readonly unnamed: List<Size>,
   warnings: List<Warning>,
 }
+  claim visits_each_visible_once(@reading_order, @dump)
 
 pub fn Report.new(take dump: Dump) -> Report {
   ownership = Ownership(dump)

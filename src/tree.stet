@@ -1,6 +1,8 @@
 // The tree that a screen reader walks.
+part lemmas/tree
+
 import ./dump { Dump }
-import ./ownership { Ownership }
+import ./ownership { Ownership, Ranks, is_forest }
 
 pub type Tree {
   // Each element's children, in reading order.
@@ -8,32 +10,95 @@ pub type Tree {
   // All the elements, even hidden ones, with each one ahead of its children.
   pub readonly order: List<Size>,
 }
+  claim every index in @order { index < @children.size }
+  claim every index in 0..@children.size { @order.count_of(index) == 1 }
 
 pub fn Tree.new(ownership: Ownership) -> Tree {
-  var top = List<Size>(), children = List.filled(ownership.parents.size, List<Size>())
-  for index in ownership.sibling_order() {
-    if ownership.parents[index] is some(above) {
-      children[above].push(index)
-    } else {
-      top.push(index)
-    }
-  }
+  claim result.children.size == ownership.parents.size
 
-  order = depth_first(top, children)
+  (top, children) = group_by_parent(ownership)
+  order = depth_first(top, children, ownership)
   Tree { children, order }
 }
 
 // The elements that a screen reader encounters, in order.
 pub fn Tree.reading_order(self, dump: Dump) -> List<Size> {
+  require @children.size == dump.elements.size
+  claim visits_each_visible_once(result, dump)
+
   @order.filter(index => not dump.is_hidden[index])
 }
 
+pub spec fn visits_each_visible_once(order: [Size], dump: Dump) -> Bool {
+  (every index in order { index < dump.elements.size })
+    and every index, is_hidden in dump.is_hidden {
+      order.count_of(index) == if is_hidden { 0 } else { 1 }
+    }
+}
+
+// Whether `list` has each element with this parent once, and no others.
+spec fn lists_children(list: [Size], parent: Size?, parents: [Size?]) -> Bool {
+  (every index in list { index < parents.size })
+    and every index in 0..parents.size { list.count_of(index) == Int(parents[index] == parent) }
+}
+
+// Returns the elements that have no parent, and each element's children.
+fn group_by_parent(ownership: Ownership) -> (List<Size>, List<List<Size>>) {
+  claim result.1.size == ownership.parents.size
+  claim lists_children(result.0, none, ownership.parents)
+  claim every above, list in result.1 { lists_children(list, above, ownership.parents) }
+
+  parents = ownership.parents
+  order = ownership.sibling_order()
+  var top = List<Size>(), children = List.filled(parents.size, List<Size>())
+  for at, index in order {
+    invariant children.size == parents.size
+    invariant every other in top { other < parents.size }
+    invariant every list in children {
+      every other in list { other < parents.size }
+    }
+
+    invariant every other in 0..parents.size {
+      top.count_of(other) == if parents[other] is none { order[..at].count_of(other) } else { 0 }
+    }
+
+    invariant every above, list in children {
+      every other in 0..parents.size {
+        list.count_of(other)
+          == if parents[other] == above { order[..at].count_of(other) } else { 0 }
+      }
+    }
+
+    if parents[index] is some(above) { children[above].push(index) } else { top.push(index) }
+  }
+
+  (top, children)
+}
+
 // This keeps its own stack, since the input sets the depth.
-fn depth_first(top: [Size], children: [List<Size>]) -> List<Size> {
+fn depth_first(top: [Size], children: [List<Size>], ownership: Ownership) -> List<Size> {
+  proved require children.size == ownership.parents.size
+  proved require lists_children(top, none, ownership.parents)
+  proved require every above, list in children { lists_children(list, above, ownership.parents) }
+  claim every index in result { index < children.size }
+  claim every index in 0..children.size { result.count_of(index) == 1 }
+  claim terminates
+
   var order = List<Size>(), waiting = top.reversed()
-  while waiting.pop() is some(index) {
+  while not waiting.is_empty() {
+    invariant every other in order { other < children.size }
+    invariant every other in waiting { other < children.size }
+    invariant follows_parents(order, waiting, ownership.parents)
+    decreases children.size - order.size
+
+    proof room_for_more(order, waiting, ownership.parents, ownership.ranks)
+    index = waiting.remove(waiting.size - 1)
     order.push(index)
-    for child in reverse children[index] { waiting.push(child) }
+    waiting.append(children[index].reversed())
+  }
+
+  prove every index in 0..children.size { order.count_of(index) == 1 } by {
+    found_once(order, waiting, ownership.parents, ownership.ranks, index)
   }
 
   order
