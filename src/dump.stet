@@ -40,6 +40,8 @@ fn Dump.add(edit self, take element: Element, parent: Size?) {
 type Open { index: Size, indent: Str }
 
 pub fn parse_dump(text: Str) -> Dump {
+  claim terminates
+
   var dump = Dump {}, open = List<Open>()
   for at, whole_line in text.trim_prefix("\u{feff}").lines() {
     // Any kind of space indents, since a dump that's copied from a web page has no-break spaces.

@@ -1,5 +1,6 @@
 // Works out each element's spoken name, and where it came from.
 import ./dump { Dump }
+import ./element { Element }
 import ./phrases { PhraseId, Phrases, Piece }
 import ./roles { kind_of }
 import ./tree { Tree }
@@ -19,23 +20,72 @@ pub type Names { phrases: Phrases, supplied: List<PhraseId?>, choices: List<Choi
 // There are two passes, each from the leaves up. The first finds what each element supplies when
 // it's referenced. That never follows a reference, so references can't go round in a circle.
 pub fn Names.new(dump: Dump, tree: Tree) -> Names {
+  require tree.children.size == dump.elements.size
+  claim result.follows_precedence(dump)
+
   count = dump.elements.size
   var phrases = Phrases()
   var own = List<PhraseId?>.filled(count, none), supplied = List<PhraseId?>.filled(count, none)
-  for index in reverse tree.order {
+  for at, index in reverse tree.order {
+    invariant own.size == count and supplied.size == count
+    invariant every other in 0..count {
+      if dump.elements[other].label is none { own[other] is none }
+    }
+
+    invariant every other in tree.order[at..] {
+      if dump.elements[other].label is not none {
+        own[other] is not none and supplied[other] is not none
+      }
+    }
+
     if dump.elements[index].label is not none { own[index] = phrases.label(index) }
     parts = speaking_children(dump, tree, index).filter_map(child => supplied[child])
     supplied[index] = own[index] else phrases.join(parts)
   }
 
   var choices = List<Choice?>.filled(count, none)
-  for index in reverse tree.order {
+  for at, index in reverse tree.order {
+    invariant choices.size == count
+    invariant every other in tree.order[at..] {
+      has_right_source(choices[other], dump.elements[other], dump, supplied)
+    }
+
     referenced = join_references(edit phrases, dump, supplied, index)
     parts = speaking_children(dump, tree, index).filter_map(child => choices[child]?.phrase)
     choices[index] = choose(referenced, own[index], phrases.join(parts))
   }
 
   Names { phrases, supplied, choices }
+}
+
+// A referenced label beats an element's own label, which beats its children's text. Any element
+// with a label can supply it, even if it's hidden.
+pub spec fn Names.follows_precedence(self, dump: Dump) -> Bool {
+  @supplied.size == dump.elements.size
+    and @choices.size == dump.elements.size
+    and every index, element in dump.elements {
+      (if element.label is not none { @supplied[index] is not none })
+        and has_right_source(@choice(dump, index), element, dump, @supplied)
+    }
+}
+
+spec fn has_right_source(
+  choice: Choice?,
+  element: Element,
+  dump: Dump,
+  supplied: [PhraseId?],
+) -> Bool {
+  if element.labelled_by.any(id => leads_to_text(id, dump, supplied)) {
+    choice?.source == :referenced_label
+  } else if element.label is not none {
+    choice?.source == :own_label
+  } else {
+    choice is none or choice?.source == :children
+  }
+}
+
+spec fn leads_to_text(id: Str, dump: Dump, supplied: [PhraseId?]) -> Bool {
+  dump.find(id) is some(target) and target < supplied.size and supplied[target] is not none
 }
 
 fn choose(referenced: PhraseId?, own: PhraseId?, children: PhraseId?) -> Choice? {
@@ -56,8 +106,14 @@ fn join_references(
   supplied: [PhraseId?],
   index: Size,
 ) -> PhraseId? {
+  claim (result is not none)
+    == dump.elements[index].labelled_by.any(id => leads_to_text(id, dump, supplied))
+
+  ids = dump.elements[index].labelled_by
   var parts = List<PhraseId>()
-  for id in dump.elements[index].labelled_by {
+  for at, id in ids {
+    invariant (parts.size > 0) == ids[..at].any(done => leads_to_text(done, dump, supplied))
+
     if dump.find(id) is some(target) and supplied[target] is some(phrase) {
       parts.push(phrases.reference(target, phrase))
     }
@@ -80,6 +136,9 @@ pub fn Names.supplies_label(self, index: Size) -> Bool { @supplied[index] is not
 pub fn Names.source(self, dump: Dump, index: Size) -> Source? { @choice(dump, index)?.source }
 
 pub fn Names.name(self, dump: Dump, index: Size) -> Name? {
+  claim result?.source == @source(dump, index)
+  claim terminates
+
   choice = try @choice(dump, index)
   pieces = @phrases.pieces(choice.phrase)
   Name { text: pieces.map(piece => text_of(dump, piece)).join(" "), source: choice.source, pieces }

@@ -23,6 +23,8 @@ pub fn Phrases.reference(edit self, target: Size, phrase: PhraseId) -> PhraseId 
 }
 
 pub fn Phrases.join(edit self, take parts: List<PhraseId>) -> PhraseId? {
+  claim (result is none) == (old parts).is_empty()
+
   match parts.size {
     0 => none
     1 => parts[0]  // This way, wrappers around a text add no steps to spelling it out.
@@ -40,9 +42,13 @@ pub fn Phrases.pieces(self, start: PhraseId) -> List<Piece> {
   var pieces = List<Piece>(), seen = Set<PhraseId>()
   var waiting: List<(PhraseId, Size?)> = [(start, none)]
   while waiting.pop() is some((id, through)) {
-    if seen.has(id) { continue }
-    seen.add(id)
-    match @all[id] {
+    invariant seen.size <= @all.size and every other in seen { other < @all.size }
+    decreases (@all.size - seen.size, waiting.size)
+
+    found = @all[id]
+    if not seen.add(id) { continue }
+    proof pigeonhole_in_range(seen.keys(), other => other, 0, @all.size)
+    match found {
       :label(element) => pieces.push(Piece { element, through })
       :reference(target, phrase) => waiting.push((phrase, target))
       :sequence(parts) => for part in reverse parts { waiting.push((part, through)) }

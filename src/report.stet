@@ -16,8 +16,22 @@ pub type Report {
   warnings: List<Warning>,
 }
   claim visits_each_visible_once(@reading_order, @dump)
+  claim @names.follows_precedence(@dump)
+  // Just the visible controls that have no name are listed as unnamed, and each is listed once.
+  claim every index in @unnamed { index < @dump.elements.size }
+  claim every index, element in @dump.elements {
+    @unnamed.count_of(index) == Int(
+      not @dump.is_hidden[index]
+        and kind_of(element.role).is_control
+        and @names.source(@dump, index) is none
+    )
+  }
+  // Nobody is sent to mend a control that has a label.
+  claim every index in @unnamed { @dump.elements[index].label is none }
 
 pub fn Report.new(take dump: Dump) -> Report {
+  claim terminates
+
   ownership = Ownership(dump)
   tree = Tree(ownership)
   names = Names(dump, tree)
