@@ -27,7 +27,6 @@ pub fn Names.new(dump: Dump, tree: Tree) -> Names {
   var phrases = Phrases()
   var own = List<PhraseId?>.filled(count, none), supplied = List<PhraseId?>.filled(count, none)
   for at, index in reverse tree.order {
-    invariant own.size == count and supplied.size == count
     invariant every other in 0..count {
       if dump.elements[other].label is none { own[other] is none }
     }
@@ -45,7 +44,6 @@ pub fn Names.new(dump: Dump, tree: Tree) -> Names {
 
   var choices = List<Choice?>.filled(count, none)
   for at, index in reverse tree.order {
-    invariant choices.size == count
     invariant every other in tree.order[at..] {
       has_right_source(choices[other], dump.elements[other], dump, supplied)
     }
@@ -111,9 +109,7 @@ fn join_references(
 
   ids = dump.elements[index].labelled_by
   var parts = List<PhraseId>()
-  for at, id in ids {
-    invariant (parts.size > 0) == ids[..at].any(done => leads_to_text(done, dump, supplied))
-
+  for id in ids {
     if dump.find(id) is some(target) and supplied[target] is some(phrase) {
       parts.push(phrases.reference(target, phrase))
     }

@@ -102,9 +102,6 @@ fn Ownership.is_within(self, inner: Size, outer: Size) -> Bool {
 
   var at = inner
   while at != outer {
-    invariant at < @parents.size
-    invariant lies_within(@parents, @ranks, at, outer)
-      == lies_within(@parents, @ranks, inner, outer)
     decreases @ranks.of[at]
 
     at = @parents[at] else return false

@@ -42,7 +42,6 @@ pub fn Phrases.pieces(self, start: PhraseId) -> List<Piece> {
   var pieces = List<Piece>(), seen = Set<PhraseId>()
   var waiting: List<(PhraseId, Size?)> = [(start, none)]
   while waiting.pop() is some((id, through)) {
-    invariant seen.size <= @all.size and every other in seen { other < @all.size }
     decreases (@all.size - seen.size, waiting.size)
 
     found = @all[id]

@@ -52,7 +52,6 @@ fn group_by_parent(ownership: Ownership) -> (List<Size>, List<List<Size>>) {
   order = ownership.sibling_order()
   var top = List<Size>(), children = List.filled(parents.size, List<Size>())
   for at, index in order {
-    invariant children.size == parents.size
     invariant every other in top { other < parents.size }
     invariant every list in children {
       every other in list { other < parents.size }
@@ -86,8 +85,9 @@ fn depth_first(top: [Size], children: [List<Size>], ownership: Ownership) -> Lis
 
   var order = List<Size>(), waiting = top.reversed()
   while not waiting.is_empty() {
-    invariant every other in order { other < children.size }
     invariant every other in waiting { other < children.size }
+
+    // Each element is found when its parent is visited, and at no other time.
     invariant follows_parents(order, waiting, ownership.parents)
     decreases children.size - order.size
 

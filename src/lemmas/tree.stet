@@ -37,12 +37,4 @@ proof fn room_for_more(order: [Size], waiting: [Size], parents: [Size?], ranks: 
 proof fn distinct_by_count(indexes: [Size]) {
   require every index in indexes { indexes.count_of(index) <= 1 }
   claim indexes.all_distinct(index => index)
-
-  prove every later in 0..indexes.size {
-    every earlier in 0..later { indexes[earlier] != indexes[later] }
-  } by {
-    count_of_concat(indexes[..later], indexes[later..], indexes[later])
-    count_of_positive(indexes[..later], indexes[later])
-    count_of_positive(indexes[later..], indexes[later])
-  }
 }
