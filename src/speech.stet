@@ -37,3 +37,17 @@ fn spoken_state(state: State) -> Text? {
 fn is_other_reference(key: Str) -> Bool {
   key is "activedescendant" | "controls" | "describedby" | "details" | "errormessage" | "flowto"
 }
+
+pub fn is_known_state(key: Str) -> Bool { known_states.has(key) or is_other_reference(key) }
+
+// ARIA's states and properties, and a few that browsers' dumps have.
+const known_states: Set<Text> = Set.of(
+  """
+    atomic autocomplete braillelabel brailleroledescription busy checked colcount colindex
+    colindextext collapsed colspan current description disabled editable expanded focusable focused
+    haspopup invalid keyshortcuts level live modal multiline multiselectable orientation placeholder
+    posinset pressed readonly relevant required roledescription rowcount rowindex rowindextext
+    rowspan selected setsize sort value valuemax valuemin valuenow valuetext visited
+    """.words()
+    .map(key => "{key}")
+)

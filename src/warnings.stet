@@ -3,6 +3,7 @@ import ./dump { Dump }
 import ./names { Names }
 import ./ownership { Ownership }
 import ./roles { kind_of }
+import ./speech { is_known_state }
 
 pub data Warning { element: Size, message: Text }
 
@@ -31,6 +32,13 @@ fn element_warnings(dump: Dump, names: Names, index: Size) -> List<Text> {
     messages.push(
       "#{id} is already the id of line {dump.elements[first].line}, which references use"
     )
+  }
+
+  // This catches a misspelled `hidden`, and a label or a list of ids that lacks its quotes.
+  for state in element.states {
+    if not is_known_state(state.key) {
+      messages.push("{state.key} isn't a known attribute, so it's taken as a state")
+    }
   }
 
   // Nobody hears a hidden element's role or its own name.

@@ -30,3 +30,10 @@ test "a field that only its children name" {
     == ["1: a browser wouldn't name this listbox from its children's text"]
   expect warned("listbox \"Color\"\n option\n  text \"Red\"").is_empty()
 }
+
+test "a word that was probably meant as something other than a state" {
+  expect warned("button Save hiden disabled controls=x") == [
+    "1: save isn't a known attribute, so it's taken as a state",
+    "1: hiden isn't a known attribute, so it's taken as a state",
+  ]
+}
