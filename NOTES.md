@@ -17,3 +17,24 @@
 4. No dump makes the command hang, however its references circle.
 5. Every visible control with nothing to say is listed as unnamed, and nothing else is.
 6. Each part of a name is traced to the line that it came from.
+
+## Other rules
+- Ownership links are followed in the order that they're written. One is ignored if its target is
+  missing or already owned, if either end is hidden, or if it would put an element inside itself.
+- An owned element adds its text to its owner's name, and not to its written parent's.
+- If an id is repeated, references go to the first element that has it.
+- Hidden text only counts inside a referenced element that's hidden itself.
+- A child adds its own name to its parent's text, so its referenced label counts there too.
+- Besides controls, only text, headings, cells, headers and tooltips are named by their children.
+- An element may refer to itself, which supplies its own label or its children's text.
+- No element is heard twice in one name. The parts of a name are joined by single spaces.
+- Runs of spaces in a label become one. A label of only spaces or zero-width characters is no label.
+- Values, placeholders and descriptions never become part of a name.
+- Every visible element has a line in the transcript. Text that was just heard in the name of an
+  element around it is shown as `(text read with line N)`, and one with nothing to say as `(silent …)`.
+- Plain text isn't listed as its own name's source.
+- A state that's false is silent, apart from checked, pressed, selected and expanded. References
+  other than labelledby and owns, such as describedby, are accepted and have no effect.
+- A syntax error, an attribute that's given twice or indentation that doesn't line up refuses the
+  whole dump, with the line's number. An empty dump gives an empty report.
+- Control characters and direction marks are printed as `\u{…}`.
