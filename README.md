@@ -88,9 +88,9 @@ Proved, for every dump that's been parsed:
   indented under a hidden one, whatever the ownership links say.
 - If any referenced element supplies text, the name's source is the referenced label. Otherwise it's
   the element's own label, if it has one, and only then can it be the children. An element with a
-  label supplies text even if it's hidden.
+  label supplies text even if it's hidden. That one supplies its children's text is only tested.
 - The unnamed list has exactly the visible controls for which no name was found, and never one that
-  has a label.
+  has its own label.
 
 It's also proved that parsing, following links and working out a name always end, however the
 references circle.
