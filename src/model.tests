@@ -108,6 +108,25 @@ fn first_mentions(words: [Word]) -> List<Word> {
   kept
 }
 
+fn Model.reading_order(self) -> List<Int> {
+  @top.flat_map(root => @subtree(root)).filter(at => not @is_hidden[at])
+}
+
+// The rows around this one, with the nearest last, apart from containers.
+fn Model.speakers_around(self, at: Int) -> List<Int> {
+  @reading_order().filter(other => {
+    other != at and @subtree(other).has(at) and @rows[other].role != :group
+  })
+}
+
+// The nearest row around a text that shows a name with that text in it.
+fn Model.read_with(self, at: Int) -> Int? {
+  if @rows[at].role != :text { return none }
+  @speakers_around(at).last_where(around => {
+    @name(around).0.any(word => word.row == at) and @read_with(around) is none
+  })
+}
+
 fn Model.title(self, at: Int) -> Text {
   if @rows[at].id is some(id) { "{@rows[at].role.name} #{id.name}" } else { @rows[at].role.name }
 }
@@ -124,8 +143,7 @@ fn Model.trace(self, word: Word) -> Text {
 // The report as far as its warnings.
 fn Model.report(self) -> Text {
   var transcript = List<Text>(), sources = List<Text>(), unnamed = List<Text>()
-  var read_with = Map<Int, Int>()
-  for at in @top.flat_map(root => @subtree(root)).filter(at => not @is_hidden[at]) {
+  for at in @reading_order() {
     role = @rows[at].role
     (found, source) = @name(at)
     is_by_children = source == "children's text"
@@ -135,7 +153,7 @@ fn Model.report(self) -> Text {
 
     transcript.push(
       start + match role {
-        :text if read_with.has(at) => "(text read with line {read_with[at] + 1})"
+        :text if @read_with(at) is some(around) => "(text read with line {around + 1})"
         :text => if words.is_empty() { "(silent text)" } else { name }
         :group => if words.is_empty() { "group" } else { "{name}, group" }
         else => "{if words.is_empty() { "(unnamed)" } else { name }}, {role.name}"
@@ -149,10 +167,6 @@ fn Model.report(self) -> Text {
       sources.push(([heading] + words.map(word => @trace(word))).join("\n"))
     } else if role != :text {
       sources.push(heading)
-    }
-
-    for word in words {
-      if is_by_children and word.reference is none { read_with[word.row] = at }
     }
   }
 
@@ -176,6 +190,72 @@ fn printed(text: Str) -> Text {
 test "the report matches the model" (rows: List<Row>) {
   (before_warnings, _) = printed(written(rows)).cut_text("\nWarnings (")
   expect before_warnings == Model(rows).report()
+}
+
+// Each line of a report's transcript, as the row that it's about and what it says.
+fn transcript_of(report: Str) -> List<(Int, Text)> {
+  (transcript, _) = report.cut_text("\n\n")
+  transcript.lines()[1..].map(line => {
+    (number, rest) = line.trim_prefix("  line ").cut(' ')
+    said = rest else panic("a line says something")
+    ((number.to_int() else panic("a line has a number")) - 1, "{said.trim()}")
+  })
+}
+
+fn has_words_of(said: Str, at: Int) -> Bool { said.replace(`"`, " ").contains(" w{at + 1} ") }
+
+// This goes by what the transcript says, and not by how names are worked out.
+fn expect_no_text_repeated_or_lost(rows: [Row]) {
+  model = Model(rows)
+  lines = transcript_of(printed(written(rows)))
+  expect lines.map(line => line.0) == model.reading_order()
+
+  said = Map.of_pairs(lines)
+  for at, line in said {
+    heard_in = model.speakers_around(at).last_where(around => has_words_of(said[around], at))
+    if rows[at].role == :text and heard_in is some(around) {
+      expect line == "(text read with line {around + 1})"
+    } else {
+      expect not line.starts_with("(text read with")
+    }
+  }
+}
+
+test "a text is folded just when a line around it says its words" (rows: List<Row>) {
+  expect_no_text_repeated_or_lost(rows)
+}
+
+// Generated dumps seldom have one text inside another, with references among them.
+test "no text is repeated or lost, however three nested rows refer to each other" {
+  references: List<(Id?, Id?)> = [(none, none), (:a, none), (:b, none), (:c, none), (:b, :c)]
+  var choices = List<Row>()
+  for role in [Role.button, :text, :group] {
+    for label in [Label.absent, :words] {
+      for labelled_by in references {
+        choices.push(Row {
+          depth: 3,
+          role,
+          id: none,
+          label,
+          labelled_by,
+          owns: (none, none),
+          hidden_if_3: 0,
+        })
+      }
+    }
+  }
+
+  for outer in choices {
+    for middle in choices {
+      for inner in choices {
+        expect_no_text_repeated_or_lost([
+          Row { ..outer, id: :a },
+          Row { ..middle, id: :b },
+          Row { ..inner, id: :c },
+        ])
+      }
+    }
+  }
 }
 
 const sample: [u8] = embed "../examples/sign-in.txt"
