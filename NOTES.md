@@ -17,6 +17,9 @@
 4. No dump makes the command hang, however its references circle.
 5. Every visible control with nothing to say is listed as unnamed, and nothing else is.
 6. Each part of a name is traced to the line that it came from.
+7. A text that's shown as read with line N is inside that element, and its words are in the name
+   that line N shows.
+8. Every visible element has exactly one line in the transcript.
 
 ## Other rules
 - Ownership links are followed in the order that they're written. One is ignored if its target is
@@ -30,8 +33,16 @@
 - No element is heard twice in one name. The parts of a name are joined by single spaces.
 - Runs of spaces in a label become one. A label of only spaces or zero-width characters is no label.
 - Values, placeholders and descriptions never become part of a name.
-- Every visible element has a line in the transcript. Text that was just heard in the name of an
-  element around it is shown as `(text read with line N)`, and one with nothing to say as `(silent …)`.
+- A visible text is shown as `(text read with line N)` if it's part of the name of a control,
+  heading, cell, header, tooltip or text around it, whether that name came from children or through
+  a reference. N is the nearest such element's line, and "around" is judged after ownership links
+  are followed. Any other text is read in full.
+- A dialog, group or other container is read through, so a text inside it that labels it is still
+  read in full. An image or an unknown role counts as a container.
+- A text that's shown as read with another line shows no name, so nothing is read with it in turn.
+- A text with no words of its own is never shown as read with another line. It shows the name that
+  it gets from its references or its children.
+- An element with nothing to say is shown as `(silent …)`.
 - Plain text isn't listed as its own name's source.
 - A state that's false is silent, apart from checked, pressed, selected and expanded. References
   other than labelledby and owns, such as describedby, are accepted and have no effect.

@@ -1,6 +1,6 @@
 // All that the command prints about a dump.
 import ./dump { Dump }
-import ./names { Name, Names, text_of }
+import ./names { Names, text_of }
 import ./ownership { Ownership }
 import ./phrases { Piece }
 import ./roles { kind_of }
@@ -10,6 +10,7 @@ import ./warnings { Warning, find_warnings }
 
 pub type Report {
   dump: Dump,
+  tree: Tree,
   names: Names,
   reading_order: List<Size>,
   pub readonly unnamed: List<Size>,
@@ -38,7 +39,7 @@ pub fn Report.new(take dump: Dump) -> Report {
   reading_order = tree.reading_order(dump)
   unnamed = reading_order.filter(index => is_unnamed_control(dump, names, index))
   warnings = find_warnings(dump, ownership, names)
-  Report { dump, names, reading_order, unnamed, warnings }
+  Report { dump, tree, names, reading_order, unnamed, warnings }
 }
 
 fn is_unnamed_control(dump: Dump, names: Names, index: Size) -> Bool {
@@ -61,6 +62,7 @@ fn Report.write_transcript<E>(self, print: fn(Str) fails E) fails E {
   print("Transcript ({@reading_order.size})")
 
   // A screen reader doesn't repeat text that it has just said as the name of an element around it.
+  // Elements are read from the outside in, so the nearest one is the last to set a text's line.
   var read_with_line = Map<Size, Int>()
   for index in @reading_order {
     element = @dump.elements[index]
@@ -71,9 +73,11 @@ fn Report.write_transcript<E>(self, print: fn(Str) fails E) fails E {
 
     name = @names.name(@dump, index)
     print(@row(index, announce(element, name?.text)))
-    if name is some(Name { source: :children, pieces, .. }) {
-      for piece in pieces {
-        if piece.through is none { read_with_line[piece.element] = element.line }
+
+    // A container is read through, even where its label is inside it.
+    if name is some(heard) and kind_of(element.role).is_named_by_children {
+      for piece in heard.pieces {
+        if @tree.is_inside(piece.element, index) { read_with_line[piece.element] = element.line }
       }
     }
   }

@@ -164,3 +164,42 @@ test "a dialog is read through, even the text that labels it" {
 
     """
 }
+
+test "a control, a heading, a cell, a header, a tooltip or a text speaks for the text in it" {
+  role = each(
+    "tab",
+    "textbox",
+    "heading",
+    "cell",
+    "gridcell",
+    "rowheader",
+    "columnheader",
+    "tooltip",
+    "text",
+  )
+  expect printed("{role} labelledby=t\n text #t \"A\"")
+    .contains("line 2  (text read with line 1)\n")
+}
+
+test "a container is read through, unless a control around it has the text in its name" {
+  role = each("group", "generic", "img", "buton")
+  inside = "\n {role} labelledby=t\n  text #t \"A\""
+  expect printed("main" + inside).contains("line 3  \"A\"\n")
+  expect printed("link" + inside).contains("line 3  (text read with line 1)\n")
+}
+
+test "no text is read with a line that shows no name" {
+  dump = """
+    button
+      text #a "A" labelledby=a,b
+        text #b "B"
+    """
+
+  expect printed(dump).starts_with("""
+    Transcript (3)
+      line 1  "A B", button
+      line 2  (text read with line 1)
+      line 3  (text read with line 1)
+
+    """)
+}

@@ -9,16 +9,35 @@ pub type Tree {
   pub readonly children: List<List<Size>>,
   // All the elements, even hidden ones, with each one ahead of its children.
   pub readonly order: List<Size>,
+  spans: List<Span>,
 }
   claim every index in @order { index < @children.size }
   claim every index in 0..@children.size { @order.count_of(index) == 1 }
+
+// The positions in a tree's order of an element, and of the last one that's inside it, if any.
+data Span { first: Size, last: Size }
 
 pub fn Tree.new(ownership: Ownership) -> Tree {
   claim result.children.size == ownership.parents.size
 
   (top, children) = group_by_parent(ownership)
   order = depth_first(top, children, ownership)
-  Tree { children, order }
+  Tree { spans: find_spans(order, children), children, order }
+}
+
+// Whether `inner` is somewhere below `outer`. This takes the same time at any depth.
+pub fn Tree.is_inside(self, inner: Size, outer: Size) -> Bool {
+  @spans[outer].first < @spans[inner].first <= @spans[outer].last
+}
+
+fn find_spans(order: [Size], children: [List<Size>]) -> List<Span> {
+  var spans = List.filled(children.size, Span { first: 0, last: 0 })
+  for at, index in reverse order {
+    last = if children[index].last() is some(child) { spans[child].last } else { at }
+    spans[index] = Span { first: at, last }
+  }
+
+  spans
 }
 
 // The elements that a screen reader encounters, in order.

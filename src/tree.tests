@@ -34,3 +34,11 @@ test "a link neither hides an element nor reveals one" {
   expect read("a hidden owns=b\nb #b") == "b"
   expect read("a owns=c\nb hidden\n c #c") == "a"
 }
+
+test "an element is inside those above it once links are followed, and no others" {
+  dump = parse_dump("a owns=e\n b\n  c #c\nd owns=c\ne #e\n f")
+  tree = Tree(Ownership(dump))
+  (outer, expected) = each((0, "bef"), (1, ""), (2, ""), (3, "c"), (4, "f"), (5, ""))
+  inside = tree.order.filter(index => tree.is_inside(index, outer))
+  expect inside.map(index => dump.elements[index].role).join("") == expected
+}

@@ -32,3 +32,9 @@ check label_circle 100000 100000 'n = 100000
 check one_huge_label 100000 0 'for (i = 0; i < 100000; i++) print "button labelledby=all"
   print "group #all hidden\n  text \"Go\""
   for (i = 0; i < 100000; i++) print "  generic"'
+
+# Every button refers to one text that's inside them all. The links run backward, which is quick.
+check deep_references 300001 0 'n = 300000
+  print "button #b0 labelledby=t\n  text #t \"Go\""
+  for (i = 1; i < n; i++) print "button #b" i " labelledby=t owns=b" (i - 1)'
+grep -qE '^  line 2 +\(text read with line 1\)$' out || { echo "the text is repeated"; exit 1; }
