@@ -1,13 +1,11 @@
 # Notes
 
 ## Open questions about the spec
-- **Which format do dumps have?** The spec gives none, so README.md defines one, with ARIA's roles
-  and attributes. A browser's or a platform's own dump has to be converted first.
-- **May a text field take its name from its children?** The spec says so of every control, but
-  browsers don't do it for a textbox, a listbox, a slider and the like. We follow the spec, and warn,
-  so that a control that's unnamed in a browser doesn't pass in silence.
-- **Do label references chain?** The spec doesn't say. As in ARIA, they don't: a referenced element
-  supplies its own label or its children's text, and never what it refers to in turn.
+- **Is a text that only wraps other text part of a name?** We say no, since it has no words of its
+  own. So in a button, it says the button's words again, and the text in it is read with its line.
+- **What are the words of a text that has both its own and a labelledby?** We take its own, which are
+  what a reference to it supplies. If a name around it has those, it's shown as read with that line,
+  and the name from its own reference appears only among the name sources.
 
 ## Rules that must always hold
 1. Every visible element is read exactly once, whatever the ownership links say.
@@ -22,6 +20,12 @@
 8. Every visible element has exactly one line in the transcript.
 
 ## Other rules
+- Dumps have the format that README.md defines. A browser's or a platform's own dump has to be
+  converted first.
+- A field, such as a textbox, a listbox or a slider, may be named by its children. It then gets a
+  warning, since a browser wouldn't name it so.
+- Label references don't chain: a referenced element supplies its own label or its children's text,
+  and never what it refers to in turn.
 - Ownership links are followed in the order that they're written. One is ignored if its target is
   missing or already owned, if either end is hidden, or if it would put an element inside itself.
 - An owned element adds its text to its owner's name, and not to its written parent's.

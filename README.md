@@ -80,7 +80,11 @@ menuitemradio, option, radio, searchbox, slider, spinbutton, switch, tab, textbo
 
 A name comes from the first of these that has any text: the referenced labels, the element's own
 label, and its children. A referenced element supplies its own label or its children's text, even if
-it's hidden. NOTES.md has the finer rules.
+it's hidden.
+
+A text that's part of the name of a control, heading, cell, header, tooltip or text around it isn't
+read again, and is shown as `(text read with line N)`. A dialog, a group or another container is read
+through, even the text that labels it. NOTES.md has the finer rules.
 
 ## What's proved, and what's tested
 Proved, for every dump that's been parsed:
@@ -96,9 +100,10 @@ It's also proved that parsing, following links and working out a name always end
 references circle.
 
 Only tested: reading the format, looking up ids, which roles are controls, which links are followed
-and the order that results, finding children's text, the words of each name and their trace, the
-warnings, and printing. Whole reports, up to the warnings, are compared with a slow model on
-generated dumps. Most indexes are checked at run time.
+and the order that results, finding children's text, the words of each name and their trace, which
+texts are read with another line, the warnings, and printing. Whole reports, up to the warnings, are
+compared with a slow model on generated dumps. Their transcripts are also checked for a text that's
+repeated or lost. Most indexes are checked at run time.
 
 A dump of 600,000 elements takes under a second. Each ownership link costs a step for each of its
 owner's ancestors, so a single chain of 100,000 links takes about 8 seconds.
