@@ -1,7 +1,6 @@
 // Compares whole reports with a slow model that's written from the rules, on generated dumps.
 import tasks
-import ./dump { parse_dump }
-import ./report { Report }
+import ./helpers { printed }
 
 // With so few ids, references often clash, dangle and circle.
 type Id = a | b | c | d
@@ -179,12 +178,6 @@ fn Model.report(self) -> Text {
 
 fn section(title: Str, entries: [Text]) -> Text {
   "{title} ({entries.size})\n" + entries.map(entry => "{entry}\n").join("")
-}
-
-fn printed(text: Str) -> Text {
-  var output = ""
-  Report(parse_dump(text)).write(line => output.add("{line}\n"))
-  output
 }
 
 test "the report matches the model" (rows: List<Row>) {

@@ -3,7 +3,7 @@ import ./dump { Dump }
 import ./names { Names, text_of }
 import ./ownership { Ownership }
 import ./phrases { Piece }
-import ./roles { kind_of }
+import ./roles { is_control_role, kind_of }
 import ./speech { announce, quoted }
 import ./tree { Tree, visits_each_visible_once }
 import ./warnings { Warning, find_warnings }
@@ -23,7 +23,7 @@ pub type Report {
   claim every index, element in @dump.elements {
     @unnamed.count_of(index) == Int(
       not @dump.is_hidden[index]
-        and kind_of(element.role).is_control
+        and is_control_role(element.role)
         and @names.source(@dump, index) is none
     )
   }

@@ -1,13 +1,7 @@
-import ./dump { parse_dump }
+import ./helpers { printed }
 
 const sample: [u8] = embed "../examples/sign-in.txt"
 const sample_report: [u8] = embed "../examples/sign-in.out"
-
-fn printed(text: Str) -> Text {
-  var output = ""
-  Report(parse_dump(text)).write(line => output.add("{line}\n"))
-  output
-}
 
 test "the sample's report" {
   expect printed(sample.utf8_lossy()) == sample_report.utf8_lossy()

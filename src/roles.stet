@@ -9,7 +9,24 @@ pub table Kind | is_control: Bool | is_named_by_children: Bool {
   unknown      | false            | false
 }
 
+// The controls, as README.md lists them. Claims use this list, so that it checks `kind_of`.
+pub spec fn is_control_role(role: Str) -> Bool {
+  role is "button" | "checkbox" | "combobox" | "link" | "listbox" | "menuitem" | "menuitemcheckbox"
+    or role is "menuitemradio" | "option" | "radio" | "searchbox" | "slider" | "spinbutton"
+    or role is "switch" | "tab" | "textbox" | "treeitem"
+}
+
+// A container is read through, and isn't named by its children.
+pub spec fn is_container_role(role: Str) -> Bool {
+  not is_control_role(role)
+    and role is not "text" | "heading" | "tooltip"
+    and role is not "cell" | "gridcell" | "columnheader" | "rowheader"
+}
+
 pub fn kind_of(role: Str) -> Kind {
+  claim result.is_control == is_control_role(role)
+  claim result.is_named_by_children == not is_container_role(role)
+
   match role {
     "button" | "checkbox" | "link" | "menuitem" | "menuitemcheckbox" | "menuitemradio" => :control
     "option" | "radio" | "switch" | "tab" | "treeitem" => :control

@@ -1,0 +1,56 @@
+// What each role means for the report. The roles are written out here, and not taken from the code.
+import ./helpers { printed }
+
+const fields = "combobox listbox searchbox slider spinbutton textbox"
+const other_controls = """
+  button checkbox link menuitem menuitemcheckbox menuitemradio option radio switch tab treeitem
+  """
+
+const content = "cell columnheader gridcell heading rowheader text tooltip"
+const containers = """
+  alert alertdialog application article banner blockquote caption code comment complementary
+  contentinfo definition deletion dialog directory document emphasis feed figure form generic grid
+  group image img insertion label list listitem log main mark marquee math menu menubar meter
+  navigation none note paragraph presentation progressbar radiogroup region row rowgroup scrollbar
+  search separator status strong subscript suggestion superscript table tablist tabpanel term time
+  timer toolbar tree treegrid
+  """
+
+test "every control with nothing to say is unnamed, unless it's hidden" {
+  for role in "{fields} {other_controls}".words() {
+    expect printed(role) == """
+      Transcript (1)
+        line 1  (unnamed), {role}
+
+      Name sources (0)
+
+      Unnamed controls (1)
+        line 1  {role}
+
+      """
+    expect printed(role.upper_ascii()) == printed(role)
+    expect printed("{role} hidden") == printed("")
+  }
+}
+
+test "no other role is listed as unnamed, or is called unknown" {
+  for role in "{content} {containers}".words() {
+    expect printed(role).ends_with("\nUnnamed controls (0)\n")
+  }
+}
+
+test "every role but a container is named by its children, and only a field is warned of that" {
+  for role in "{fields} {other_controls} {content} {containers}".words() {
+    output = printed("{role}\n text \"Go\"")
+    is_named = not containers.words().has(role)
+    expect output.contains("line 1  {role}: \"Go\" from children's text\n") == is_named
+    expect output.contains("line 2  (text read with line 1)\n") == is_named
+    expect output.contains("a browser wouldn't name this {role}") == fields.words().has(role)
+  }
+}
+
+test "a value, a placeholder or a description doesn't name a control" {
+  attribute = each(`value="A"`, `placeholder="A"`, `description="A"`, "describedby=a")
+  expect printed("textbox {attribute}\ntext #a \"A\"")
+    .ends_with("\nUnnamed controls (1)\n  line 1  textbox\n")
+}
