@@ -10,7 +10,14 @@ pub type Dump {
   index_by_id: Map<Text, Size> = Map(),
 }
   claim @parents.size == @elements.size and @is_hidden.size == @elements.size
-  claim every _, index in @index_by_id { index < @elements.size }
+  claim every id, index in @index_by_id { index < @elements.size and @elements[index].id == id }
+  claim every index, element in @elements {
+    if element.id is some(id) { @index_by_id.get(id) is some(first) and first <= index }
+  }
+  // No two elements have the same line number, so a report can use one to point to an element.
+  claim every later in 0..@elements.size {
+    every earlier in 0..later { @elements[earlier].line < @elements[later].line }
+  }
   claim every index, parent in @parents {
     if parent is some(above) { above < index }
   }
@@ -22,13 +29,18 @@ pub type Dump {
 
 // Returns the first element that has this id.
 pub fn Dump.find(self, id: Str) -> Size? {
-  claim if result is some(index) { index < @elements.size }
+  claim if result is some(index) { index < @elements.size and @elements[index].id == id }
+  claim every index, element in @elements {
+    if element.id == id { result is some(first) and first <= index }
+  }
 
   @index_by_id.get(id)
 }
 
 fn Dump.add(edit self, take element: Element, parent: Size?) {
   require if parent is some(above) { above < @elements.size }
+  proved require every earlier in @elements { earlier.line < element.line }
+  claim @elements == old @elements + [old element]
 
   if element.id is some(id) and not @index_by_id.has(id) { @index_by_id[id] = @elements.size }
   @is_hidden.push(element.is_marked_hidden or (parent is some(above) and @is_hidden[above]))
@@ -40,13 +52,42 @@ fn Dump.add(edit self, take element: Element, parent: Size?) {
 type Open { index: Size, indent: Str }
 
 pub fn parse_dump(text: Str) -> Dump {
+  spec lines = text.trim_prefix("\u{feff}").lines()
+
+  // Each element was read from the line whose number it has.
+  claim if succeeds {
+    every element in result.elements {
+      1 <= element.line <= lines.size
+        and if parse_element(split_indent(lines[element.line - 1]).1, element.line) returns parsed {
+          element == parsed
+        }
+    }
+  }
+
+  // Only blank lines and comments are skipped.
+  claim if succeeds {
+    every at, whole_line in lines {
+      is_skipped(split_indent(whole_line).1) or result.elements.any(each => each.line == at + 1)
+    }
+  }
+
   claim terminates
 
   var dump = Dump {}, open = List<Open>()
   for at, whole_line in text.trim_prefix("\u{feff}").lines() {
-    // Any kind of space indents, since a dump that's copied from a web page has no-break spaces.
-    (indent, content) = unicode.split_prefix_where(whole_line, c => c.is_space())
-    if content.is_empty() or content.starts_with("//") { continue }
+    invariant every element in dump.elements {
+      1 <= element.line <= at
+        and if parse_element(split_indent(lines[element.line - 1]).1, element.line) returns parsed {
+          element == parsed
+        }
+    }
+
+    invariant every done in 0..at {
+      is_skipped(split_indent(lines[done]).1) or dump.elements.any(each => each.line == done + 1)
+    }
+
+    (indent, content) = split_indent(whole_line)
+    if is_skipped(content) { continue }
 
     line = at + 1
     close_down_to_parent(edit open, indent, line)
@@ -57,6 +98,11 @@ pub fn parse_dump(text: Str) -> Dump {
 
   dump
 }
+
+// Any kind of space indents, since a dump that's copied from a web page has no-break spaces.
+fn split_indent(line: Str) -> (Str, Str) { unicode.split_prefix_where(line, c => c.is_space()) }
+
+fn is_skipped(content: Str) -> Bool { content.is_empty() or content.starts_with("//") }
 
 // A line either extends the indentation of the one above, or repeats that of an open element.
 // Anything else would leave its parent to a guess.

@@ -27,6 +27,8 @@ const word_chars = ascii_set_where(c => c is 'a'..='z' | 'A'..='Z' | '0'..='9' |
 
 // Reads a line whose indentation has been removed.
 pub fn parse_element(text: Str, line: Int) -> Element {
+  claim if succeeds { result.line == line }
+
   var input = scan.new(text)
   role = input.eat_while(word_chars)
   if role.is_empty() {
