@@ -51,9 +51,77 @@ spec fn ranks_after_move(parents: [Size?], ranks: Ranks, owner: Int, target: Int
   }
 }
 
+// What some of a dump's links have done.
+spec data Layout { parents: List<Size?>, moved: List<Size>, ranks: Ranks }
+
+// The rule for one link.
+spec fn after_link(layout: Layout, dump: Dump, owner: Size, id: Str) -> Layout {
+  require is_layout_of(layout, dump), owner < dump.elements.size
+  claim is_layout_of(result, dump)
+
+  target = dump.find(id) else return layout
+  if dump.is_hidden[owner] or dump.is_hidden[target] or layout.moved.has(target) { return layout }
+  if lies_within(layout.parents, layout.ranks, owner, target) { return layout }
+  Layout {
+    parents: layout.parents.with_item_at(target, some(owner)),
+    moved: layout.moved + [target],
+    ranks: ranks_after_move(layout.parents, layout.ranks, owner, target),
+  }
+}
+
+spec fn after_links(layout: Layout, dump: Dump, owner: Size, ids: [Text]) -> Layout {
+  require is_layout_of(layout, dump), owner < dump.elements.size
+  claim is_layout_of(result, dump)
+
+  last = ids.last() else return layout
+  after_link(after_links(layout, dump, owner, ids[..ids.size - 1]), dump, owner, last)
+}
+
+// The layout after the links of the first `count` elements.
+spec fn after_owners(dump: Dump, count: Size) -> Layout {
+  require count <= dump.elements.size
+  claim is_layout_of(result, dump)
+
+  if count == 0 {
+    ranks = Ranks { of: range_list(0, dump.parents.size) }
+    return Layout { parents: dump.parents, moved: [], ranks }
+  }
+
+  after_links(after_owners(dump, count - 1), dump, count - 1, dump.elements[count - 1].owns)
+}
+
+spec fn is_layout_of(layout: Layout, dump: Dump) -> Bool {
+  layout.parents.size == dump.elements.size and is_forest(layout.parents, layout.ranks)
+}
+
+spec fn Ownership.layout(self) -> Layout {
+  Layout { parents: @parents, moved: @moved.keys(), ranks: @ranks }
+}
+
+// Whether just the links that the rule allows have been followed, in the order that they're
+// written.
+pub spec fn Ownership.follows_links_of(self, dump: Dump) -> Bool {
+  @layout() == after_owners(dump, dump.elements.size)
+}
+
+// Whether an element is where it's written, or is visible and under a visible owner that asks for
+// it.
+spec fn is_placed_fairly(dump: Dump, index: Int, parent: Size?) -> Bool {
+  require 0 <= index < dump.elements.size
+
+  parent == dump.parents[index]
+    or (parent is some(owner)
+      and owner < dump.elements.size
+      and not dump.is_hidden[owner]
+      and not dump.is_hidden[index]
+      and dump.elements[owner].owns.any(id => dump.find(id) is some(target) and target == index))
+}
+
 // Follows the links in the order that they're written, so the earlier of two that clash wins.
 pub fn Ownership.new(dump: Dump) -> Ownership {
   claim result.parents.size == dump.elements.size
+  claim result.follows_links_of(dump)
+  claim every index, parent in result.parents { is_placed_fairly(dump, index, parent) }
 
   var ownership = Ownership {
     parents: dump.parents,
@@ -61,7 +129,14 @@ pub fn Ownership.new(dump: Dump) -> Ownership {
   }
 
   for owner, element in dump.elements {
-    for id in element.owns {
+    invariant ownership.layout() == after_owners(dump, owner)
+    invariant every index, parent in ownership.parents { is_placed_fairly(dump, index, parent) }
+
+    for at, id in element.owns {
+      invariant ownership.layout()
+        == after_links(after_owners(dump, owner), dump, owner, element.owns[..at])
+      invariant every index, parent in ownership.parents { is_placed_fairly(dump, index, parent) }
+
       refusal = if dump.find(id) is some(target) {
         ownership.follow(dump, owner, target)
       } else {
