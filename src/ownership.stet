@@ -185,14 +185,48 @@ fn Ownership.is_within(self, inner: Size, outer: Size) -> Bool {
   true
 }
 
+// An element's own children that no link has moved, as they're written, and then the elements that
+// it owns, in the order of its links. With no parent, these are the elements at the top.
+pub spec fn Ownership.children_of(self, parent: Size?) -> [Size] {
+  claim every child in result { child < @parents.size and @parents[child] == parent }
+  claim if parent is some(above) {
+    every child in result { @height(child) < @height(above) }
+  }
+
+  @unmoved(@parents.size).filter(index => @has_parent(index, parent))
+    + @moved.keys().filter(index => @has_parent(index, parent))
+}
+
+pub spec fn Ownership.has_parent(self, index: Size, parent: Size?) -> Bool {
+  index < @parents.size and @parents[index] == parent
+}
+
+// Those of the first `count` elements that no link has moved.
+spec fn Ownership.unmoved(self, count: Size) -> [Size] {
+  if count == 0 { return [] }
+  last: Size = count - 1
+  if @moved.has(last) { @unmoved(last) } else { @unmoved(last) + [last] }
+}
+
+// A number that's smaller for a child than for its parent, so that a rule can recurse downward.
+pub spec fn Ownership.height(self, index: Size) -> Int {
+  claim result >= 0
+
+  if index < @parents.size { @ranks.of.sum() - @ranks.of[index] } else { 0 }
+}
+
 // Lists all the elements so that siblings are in reading order: an owner's own children come first,
 // and then those that it owns.
 pub fn Ownership.sibling_order(self) -> List<Size> {
   claim every index in result { index < @parents.size }
   claim every index in 0..@parents.size { result.count_of(index) == 1 }
+  claim every parent: Size? {
+    result.filter(index => @has_parent(index, parent)) == @children_of(parent)
+  }
 
   var order = List<Size>()
   for index in 0..@parents.size {
+    invariant order == @unmoved(index)
     invariant every other in order { other < index }
     invariant every other in 0..@parents.size {
       order.count_of(other) == Int(other < index and not @moved.has(other))

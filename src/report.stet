@@ -17,6 +17,9 @@ pub type Report {
   warnings: List<Warning>,
 }
   claim visits_each_visible_once(@reading_order, @dump)
+  // They're read from the top down, with an owned element after its owner's own children.
+  claim @tree.ownership.follows_links_of(@dump)
+  claim @reading_order == @tree.order.filter(index => not @dump.is_hidden[index])
   claim @names.follows_precedence(@dump)
   // Just the visible controls that have no name are listed as unnamed, and each is listed once.
   claim every index in @unnamed { index < @dump.elements.size }
@@ -31,6 +34,7 @@ pub type Report {
   claim every index in @unnamed { @dump.elements[index].label is none }
 
 pub fn Report.new(take dump: Dump) -> Report {
+  claim identical(result.dump, old dump)
   claim terminates
 
   ownership = Ownership(dump)

@@ -10,19 +10,46 @@ pub type Tree {
   // All the elements, even hidden ones, with each one ahead of its children.
   pub readonly order: List<Size>,
   spans: List<Span>,
+  pub readonly ownership: ProofOnly<Ownership>,
 }
+  claim @children.size == @ownership.parents.size
+  claim every index, list in @children { list == @ownership.children_of(index) }
+  claim @order == subtrees(@ownership, @ownership.children_of(none))
   claim every index in @order { index < @children.size }
   claim every index in 0..@children.size { @order.count_of(index) == 1 }
+
+// An element is read first, and then each of its children in turn, with all that's inside it.
+pub spec fn subtree(ownership: Ownership, index: Size) -> [Size] {
+  claim result.size > 0 and result[0] == index
+  decreases (ownership.height(index), ownership.children_of(index).size + 1)
+
+  [index] + first_subtrees(ownership, index, ownership.children_of(index).size)
+}
+
+// The subtrees of an element's first `count` children.
+spec fn first_subtrees(ownership: Ownership, index: Size, count: Int) -> [Size] {
+  require 0 <= count <= ownership.children_of(index).size
+  decreases (ownership.height(index), count)
+
+  if count == 0 { return [] }
+  last = ownership.children_of(index)[count - 1]
+  first_subtrees(ownership, index, count - 1) + subtree(ownership, last)
+}
+
+pub spec fn subtrees(ownership: Ownership, roots: [Size]) -> [Size] {
+  roots.flat_map(root => subtree(ownership, root))
+}
 
 // The positions in a tree's order of an element, and of the last one that's inside it, if any.
 data Span { first: Size, last: Size }
 
 pub fn Tree.new(ownership: Ownership) -> Tree {
   claim result.children.size == ownership.parents.size
+  claim identical(result.ownership, ownership)
 
   (top, children) = group_by_parent(ownership)
   order = depth_first(top, children, ownership)
-  Tree { spans: find_spans(order, children), children, order }
+  Tree { spans: find_spans(order, children), children, order, ownership: proof_only(ownership) }
 }
 
 // Whether `inner` is somewhere below `outer`. This takes the same time at any depth.
@@ -66,11 +93,18 @@ fn group_by_parent(ownership: Ownership) -> (List<Size>, List<List<Size>>) {
   claim result.1.size == ownership.parents.size
   claim lists_children(result.0, none, ownership.parents)
   claim every above, list in result.1 { lists_children(list, above, ownership.parents) }
+  claim result.0 == ownership.children_of(none)
+  claim every above, list in result.1 { list == ownership.children_of(above) }
 
   parents = ownership.parents
   order = ownership.sibling_order()
   var top = List<Size>(), children = List.filled(parents.size, List<Size>())
   for at, index in order {
+    invariant top == order[..at].filter(other => ownership.has_parent(other, none))
+    invariant every above, list in children {
+      list == order[..at].filter(other => ownership.has_parent(other, above))
+    }
+
     invariant every other in top { other < parents.size }
     invariant every list in children {
       every other in list { other < parents.size }
@@ -98,6 +132,8 @@ fn depth_first(top: [Size], children: [List<Size>], ownership: Ownership) -> Lis
   proved require children.size == ownership.parents.size
   proved require lists_children(top, none, ownership.parents)
   proved require every above, list in children { lists_children(list, above, ownership.parents) }
+  proved require every above, list in children { list == ownership.children_of(above) }
+  claim result == subtrees(ownership, top)
   claim every index in result { index < children.size }
   claim every index in 0..children.size { result.count_of(index) == 1 }
   claim terminates
@@ -105,12 +141,14 @@ fn depth_first(top: [Size], children: [List<Size>], ownership: Ownership) -> Lis
   var order = List<Size>(), waiting = top.reversed()
   while not waiting.is_empty() {
     invariant every other in waiting { other < children.size }
+    invariant order + subtrees(ownership, waiting.reversed()) == subtrees(ownership, top)
 
     // Each element is found when its parent is visited, and at no other time.
     invariant follows_parents(order, waiting, ownership.parents)
     decreases children.size - order.size
 
     proof room_for_more(order, waiting, ownership.parents, ownership.ranks)
+    proof visit_last(ownership, waiting)
     index = waiting.remove(waiting.size - 1)
     order.push(index)
     waiting.append(children[index].reversed())

@@ -38,3 +38,38 @@ proof fn distinct_by_count(indexes: [Size]) {
   require every index in indexes { indexes.count_of(index) <= 1 }
   claim indexes.all_distinct(index => index)
 }
+
+proof fn subtrees_join(ownership: Ownership, a: [Size], b: [Size]) {
+  claim subtrees(ownership, a + b) == subtrees(ownership, a) + subtrees(ownership, b)
+}
+
+proof fn first_subtrees_unfold(ownership: Ownership, index: Size, count: Int) {
+  require 0 <= count <= ownership.children_of(index).size
+  claim first_subtrees(ownership, index, count)
+    == subtrees(ownership, ownership.children_of(index)[..count])
+
+  if count > 0 { first_subtrees_unfold(ownership, index, count - 1) }
+}
+
+proof fn subtree_unfolds(ownership: Ownership, index: Size) {
+  claim subtree(ownership, index) == [index] + subtrees(ownership, ownership.children_of(index))
+
+  first_subtrees_unfold(ownership, index, ownership.children_of(index).size)
+}
+
+// Visiting the element on top of the stack, and pushing its children, leaves the rest to be read.
+proof fn visit_last(ownership: Ownership, waiting: [Size]) {
+  require waiting.size > 0
+
+  spec index = waiting[waiting.size - 1]
+  spec rest = waiting[..waiting.size - 1]
+  spec children = ownership.children_of(index)
+  claim subtrees(ownership, waiting.reversed())
+    == [index] + subtrees(ownership, (rest + children.reversed()).reversed())
+
+  prove waiting.reversed() == [index] + rest.reversed()
+  prove (rest + children.reversed()).reversed() == children + rest.reversed()
+  subtree_unfolds(ownership, index)
+  subtrees_join(ownership, [index], rest.reversed())
+  subtrees_join(ownership, children, rest.reversed())
+}
