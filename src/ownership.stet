@@ -39,6 +39,11 @@ spec fn lies_within(parents: [Size?], ranks: Ranks, inner: Int, outer: Int) -> B
   inner == outer or (parents[inner] is some(above) and lies_within(parents, ranks, above, outer))
 }
 
+// Whether `outer` is `inner`'s parent, or its parent's parent, and so on.
+pub spec fn Ownership.is_inside(self, inner: Size, outer: Size) -> Bool {
+  inner != outer and inner < @parents.size and lies_within(@parents, @ranks, inner, outer)
+}
+
 // Lifts the ranks of all that's moving above its new owner's.
 spec fn ranks_after_move(parents: [Size?], ranks: Ranks, owner: Int, target: Int) -> Ranks {
   require is_forest(parents, ranks), 0 <= owner < parents.size
@@ -203,6 +208,10 @@ pub spec fn Ownership.has_parent(self, index: Size, parent: Size?) -> Bool {
 
 // Those of the first `count` elements that no link has moved.
 spec fn Ownership.unmoved(self, count: Size) -> [Size] {
+  claim every index: Size {
+    result.has(index) == (index < count and not @moved.has(index))
+  }
+
   if count == 0 { return [] }
   last: Size = count - 1
   if @moved.has(last) { @unmoved(last) } else { @unmoved(last) + [last] }

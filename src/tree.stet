@@ -17,6 +17,10 @@ pub type Tree {
   claim @order == subtrees(@ownership, @ownership.children_of(none))
   claim every index in @order { index < @children.size }
   claim every index in 0..@children.size { @order.count_of(index) == 1 }
+  claim @spans.size == @children.size
+  claim every at, index in @order {
+    starts_subtree(@ownership, @order, at) and is_span_of(@spans[index], @ownership, index, at)
+  }
 
 // An element is read first, and then each of its children in turn, with all that's inside it.
 pub spec fn subtree(ownership: Ownership, index: Size) -> [Size] {
@@ -43,23 +47,54 @@ pub spec fn subtrees(ownership: Ownership, roots: [Size]) -> [Size] {
 // The positions in a tree's order of an element, and of the last one that's inside it, if any.
 data Span { first: Size, last: Size }
 
+spec fn is_span_of(span: Span, ownership: Ownership, index: Size, at: Int) -> Bool {
+  span.first == at and span.last == at + subtree(ownership, index).size - 1
+}
+
+// Whether the element at this position is followed by all that's inside it.
+spec fn starts_subtree(ownership: Ownership, order: [Size], at: Int) -> Bool {
+  0 <= at < order.size and subtree(ownership, order[at]).is_prefix_of(order[at..])
+}
+
 pub fn Tree.new(ownership: Ownership) -> Tree {
   claim result.children.size == ownership.parents.size
   claim identical(result.ownership, ownership)
 
   (top, children) = group_by_parent(ownership)
   order = depth_first(top, children, ownership)
-  Tree { spans: find_spans(order, children), children, order, ownership: proof_only(ownership) }
+  proof distinct_by_count(order)
+  spans = find_spans(order, children, proof_only(ownership))
+  Tree { spans, children, order, ownership: proof_only(ownership) }
 }
 
 // Whether `inner` is somewhere below `outer`. This takes the same time at any depth.
 pub fn Tree.is_inside(self, inner: Size, outer: Size) -> Bool {
+  require inner < @spans.size, outer < @spans.size
+  claim result == @ownership.is_inside(inner, outer)
+
+  proof spans_nest(self, inner, outer)
   @spans[outer].first < @spans[inner].first <= @spans[outer].last
 }
 
-fn find_spans(order: [Size], children: [List<Size>]) -> List<Span> {
+fn find_spans(
+  order: [Size],
+  children: [List<Size>],
+  ownership: ProofOnly<Ownership>,
+) -> List<Span> {
+  proved require every index in order { index < children.size }
+  proved require order.all_distinct(index => index)
+  proved require every above, list in children { list == ownership.children_of(above) }
+  proved require every at in 0..order.size { starts_subtree(ownership, order, at) }
+  claim result.size == children.size
+  claim every at, index in order { is_span_of(result[index], ownership, index, at) }
+
   var spans = List.filled(children.size, Span { first: 0, last: 0 })
   for at, index in reverse order {
+    invariant every done in at..order.size {
+      is_span_of(spans[order[done]], ownership, order[done], done)
+    }
+
+    proof last_child_ends_subtree(ownership, order, at)
     last = if children[index].last() is some(child) { spans[child].last } else { at }
     spans[index] = Span { first: at, last }
   }
@@ -134,6 +169,7 @@ fn depth_first(top: [Size], children: [List<Size>], ownership: Ownership) -> Lis
   proved require every above, list in children { lists_children(list, above, ownership.parents) }
   proved require every above, list in children { list == ownership.children_of(above) }
   claim result == subtrees(ownership, top)
+  claim every at in 0..result.size { starts_subtree(ownership, result, at) }
   claim every index in result { index < children.size }
   claim every index in 0..children.size { result.count_of(index) == 1 }
   claim terminates
@@ -142,6 +178,7 @@ fn depth_first(top: [Size], children: [List<Size>], ownership: Ownership) -> Lis
   while not waiting.is_empty() {
     invariant every other in waiting { other < children.size }
     invariant order + subtrees(ownership, waiting.reversed()) == subtrees(ownership, top)
+    invariant every at in 0..order.size { starts_subtree(ownership, subtrees(ownership, top), at) }
 
     // Each element is found when its parent is visited, and at no other time.
     invariant follows_parents(order, waiting, ownership.parents)
@@ -149,6 +186,7 @@ fn depth_first(top: [Size], children: [List<Size>], ownership: Ownership) -> Lis
 
     proof room_for_more(order, waiting, ownership.parents, ownership.ranks)
     proof visit_last(ownership, waiting)
+    prove starts_subtree(ownership, subtrees(ownership, top), order.size)
     index = waiting.remove(waiting.size - 1)
     order.push(index)
     waiting.append(children[index].reversed())

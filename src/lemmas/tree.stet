@@ -64,6 +64,7 @@ proof fn visit_last(ownership: Ownership, waiting: [Size]) {
   spec index = waiting[waiting.size - 1]
   spec rest = waiting[..waiting.size - 1]
   spec children = ownership.children_of(index)
+  claim subtree(ownership, index).is_prefix_of(subtrees(ownership, waiting.reversed()))
   claim subtrees(ownership, waiting.reversed())
     == [index] + subtrees(ownership, (rest + children.reversed()).reversed())
 
@@ -72,4 +73,69 @@ proof fn visit_last(ownership: Ownership, waiting: [Size]) {
   subtree_unfolds(ownership, index)
   subtrees_join(ownership, [index], rest.reversed())
   subtrees_join(ownership, children, rest.reversed())
+}
+
+proof fn last_child_ends_subtree(ownership: Ownership, order: [Size], at: Int) {
+  require starts_subtree(ownership, order, at)
+
+  spec children = ownership.children_of(order[at])
+  spec end = at + subtree(ownership, order[at]).size
+  claim if children.last() is some(child) {
+    at < end - subtree(ownership, child).size < order.size
+      and order[end - subtree(ownership, child).size] == child
+  } else {
+    end == at + 1
+  }
+
+  subtree_unfolds(ownership, order[at])
+  if children.last() is some(child) {
+    prove children == children[..children.size - 1] + [child]
+    subtrees_join(ownership, children[..children.size - 1], [child])
+    prove subtree(ownership, order[at])
+      == [order[at]]
+        + subtrees(ownership, children[..children.size - 1])
+        + subtree(ownership, child)
+  }
+}
+
+// What's inside an element is its children, and what's inside those.
+proof fn inside_a_child(ownership: Ownership, inner: Size, outer: Size) {
+  require inner < ownership.parents.size
+  claim ownership.is_inside(inner, outer) == ownership.children_of(outer)
+    .any(child => inner == child or ownership.is_inside(inner, child))
+  claim if ownership.is_inside(inner, outer) { ownership.height(inner) < ownership.height(outer) }
+  decreases ownership.ranks.of[inner]
+
+  if ownership.parents[inner] is some(above) {
+    prove ownership.children_of(above).has(inner)
+    inside_a_child(ownership, above, outer)
+  }
+}
+
+proof fn subtree_has_the_inside(ownership: Ownership, inner: Size, outer: Size) {
+  require inner < ownership.parents.size
+  claim subtree(ownership, outer).has(inner)
+    == (inner == outer or ownership.is_inside(inner, outer))
+  decreases ownership.height(outer)
+
+  subtree_unfolds(ownership, outer)
+  inside_a_child(ownership, inner, outer)
+  prove every child in ownership.children_of(outer) {
+    subtree(ownership, child).has(inner) == (inner == child or ownership.is_inside(inner, child))
+  } by {
+    subtree_has_the_inside(ownership, inner, child)
+  }
+}
+
+proof fn spans_nest(tree: Tree, inner: Size, outer: Size) {
+  require inner < tree.spans.size, outer < tree.spans.size
+
+  spec span = tree.spans[outer]
+  claim tree.ownership.is_inside(inner, outer)
+    == (span.first < tree.spans[inner].first <= span.last)
+
+  prove tree.order.has(inner) and tree.order.has(outer)
+  prove tree.order[span.first] == outer and tree.order[tree.spans[inner].first] == inner
+  prove subtree(tree.ownership, outer) == tree.order[span.first..span.last + 1]
+  subtree_has_the_inside(tree.ownership, inner, outer)
 }
