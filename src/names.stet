@@ -27,6 +27,9 @@ pub fn Names.new(dump: Dump, tree: Tree) -> Names {
   var phrases = Phrases()
   var own = List<PhraseId?>.filled(count, none), supplied = List<PhraseId?>.filled(count, none)
   for at, index in reverse tree.order {
+    invariant every phrase in own { phrases.has(phrase) }
+    invariant every phrase in supplied { phrases.has(phrase) }
+    invariant every other in tree.order[..at] { not phrases.has_label(other) }
     invariant every other in 0..count {
       if dump.elements[other].label is none { own[other] is none }
     }
@@ -44,6 +47,9 @@ pub fn Names.new(dump: Dump, tree: Tree) -> Names {
 
   var choices = List<Choice?>.filled(count, none)
   for at, index in reverse tree.order {
+    invariant every phrase in own { phrases.has(phrase) }
+    invariant every phrase in supplied { phrases.has(phrase) }
+    invariant every choice in choices { phrases.has(choice?.phrase) }
     invariant every other in tree.order[at..] {
       has_right_source(choices[other], dump.elements[other], dump, supplied)
     }
@@ -104,12 +110,17 @@ fn join_references(
   supplied: [PhraseId?],
   index: Size,
 ) -> PhraseId? {
+  proved require every phrase in supplied { phrases.has(phrase) }
+  claim phrases.has(result) and (old phrases.spelled).is_prefix_of(phrases.spelled)
   claim (result is not none)
     == dump.elements[index].labelled_by.any(id => leads_to_text(id, dump, supplied))
 
   ids = dump.elements[index].labelled_by
   var parts = List<PhraseId>()
   for id in ids {
+    invariant (old phrases.spelled).is_prefix_of(phrases.spelled)
+    invariant every part in parts { part < phrases.spelled.size }
+
     if dump.find(id) is some(target) and supplied[target] is some(phrase) {
       parts.push(phrases.reference(target, phrase))
     }

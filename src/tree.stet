@@ -17,6 +17,7 @@ pub type Tree {
   claim @order == subtrees(@ownership, @ownership.children_of(none))
   claim every index in @order { index < @children.size }
   claim every index in 0..@children.size { @order.count_of(index) == 1 }
+  claim @order.all_distinct(index => index)
   claim @spans.size == @children.size
   claim every at, index in @order {
     starts_subtree(@ownership, @order, at) and is_span_of(@spans[index], @ownership, index, at)
