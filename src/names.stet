@@ -1,9 +1,16 @@
 // Works out each element's spoken name, and where it came from.
+part lemmas/names
+
 import ./dump { Dump }
 import ./element { Element }
-import ./phrases { PhraseId, Phrases, Piece }
+import ./naming_rules {
+  is_element, is_heard_in, pieces_of, referenced_words, source_of, supplied_by_children,
+  supplied_words, words, words_of_children,
+}
+import ./ownership { Ownership }
+import ./phrases { PhraseId, Phrases, Piece, joined, joined_stays, says }
 import ./roles { kind_of }
-import ./tree { Tree }
+import ./tree { Tree, children_come_later }
 
 pub table Source   | description: Str {
   referenced_label | "referenced label"
@@ -22,6 +29,7 @@ pub type Names { phrases: Phrases, supplied: List<PhraseId?>, choices: List<Choi
 pub fn Names.new(dump: Dump, tree: Tree) -> Names {
   require tree.children.size == dump.elements.size
   claim result.follows_precedence(dump)
+  claim result.has_right_words(dump, tree.ownership)
 
   count = dump.elements.size
   var phrases = Phrases()
@@ -36,13 +44,17 @@ pub fn Names.new(dump: Dump, tree: Tree) -> Names {
 
     invariant every other in tree.order[at..] {
       if dump.elements[other].label is not none {
-        own[other] is not none and supplied[other] is not none
+        own[other] is not none and supplied[other] == own[other]
       }
     }
 
+    invariant every other in tree.order[at..] {
+      says(phrases.spelled, supplied[other], supplied_words(dump, tree.ownership, other))
+    }
+
     if dump.elements[index].label is not none { own[index] = phrases.label(index) }
-    parts = speaking_children(dump, tree, index).filter_map(child => supplied[child])
-    supplied[index] = own[index] else phrases.join(parts)
+    proof children_come_later(tree, at)
+    supplied[index] = own[index] else join_supplied(edit phrases, dump, tree, supplied, index)
   }
 
   var choices = List<Choice?>.filled(count, none)
@@ -54,9 +66,19 @@ pub fn Names.new(dump: Dump, tree: Tree) -> Names {
       has_right_source(choices[other], dump.elements[other], dump, supplied)
     }
 
-    referenced = join_references(edit phrases, dump, supplied, index)
-    parts = speaking_children(dump, tree, index).filter_map(child => choices[child]?.phrase)
-    choices[index] = choose(referenced, own[index], phrases.join(parts))
+    invariant every other in 0..count {
+      says(phrases.spelled, supplied[other], supplied_words(dump, tree.ownership, other))
+    }
+
+    invariant every other in tree.order[at..] {
+      says(phrases.spelled, choices[other]?.phrase, words(dump, tree.ownership, other))
+    }
+
+    proof children_come_later(tree, at)
+    referenced = join_references(edit phrases, dump, tree.ownership, supplied, index)
+    children = join_children(edit phrases, dump, tree, choices, index)
+    choices[index] = choose(referenced, own[index], children)
+    prove says(phrases.spelled, choices[index]?.phrase, words(dump, tree.ownership, index))
   }
 
   Names { phrases, supplied, choices }
@@ -70,6 +92,18 @@ pub spec fn Names.follows_precedence(self, dump: Dump) -> Bool {
     and every index, element in dump.elements {
       (if element.label is not none { @supplied[index] is not none })
         and has_right_source(@choice(dump, index), element, dump, @supplied)
+    }
+}
+
+// Whether what each element supplies, and what it's called, are just what the rules say.
+pub spec fn Names.has_right_words(self, dump: Dump, ownership: Ownership) -> Bool {
+  ownership.parents.size == dump.elements.size
+    and @supplied.size == dump.elements.size
+    and @choices.size == dump.elements.size
+    and every index in 0..dump.elements.size {
+      says(@phrases.spelled, @supplied[index], supplied_words(dump, ownership, index))
+        and says(@phrases.spelled, @choices[index]?.phrase, words(dump, ownership, index))
+        and has_right_source(@choices[index], dump.elements[index], dump, @supplied)
     }
 }
 
@@ -101,28 +135,92 @@ fn choose(referenced: PhraseId?, own: PhraseId?, children: PhraseId?) -> Choice?
 // A visible element's hidden children add nothing to its text. A hidden element is only ever heard
 // as a referenced label, and then all that's in it counts.
 fn speaking_children(dump: Dump, tree: Tree, index: Size) -> List<Size> {
+  claim result == tree.children[index].filter(child => is_heard_in(dump, child, index))
+
   tree.children[index].filter(child => dump.is_hidden[index] or not dump.is_hidden[child])
+}
+
+fn join_supplied(
+  edit phrases: Phrases,
+  dump: Dump,
+  tree: Tree,
+  supplied: [PhraseId?],
+  index: Size,
+) -> PhraseId? {
+  proved require is_element(dump, tree.ownership, index), supplied.size == dump.elements.size
+  proved require dump.elements[index].label is none
+  proved require every child in tree.children[index] {
+    says(phrases.spelled, supplied[child], supplied_words(dump, tree.ownership, child))
+  }
+
+  claim says(phrases.spelled, result, supplied_words(dump, tree.ownership, index))
+  claim (old phrases.spelled).is_prefix_of(phrases.spelled)
+  claim every other: Size { phrases.has_label(other) == (old phrases).has_label(other) }
+
+  proof children_supply(
+    dump,
+    tree.ownership,
+    phrases.spelled,
+    supplied,
+    index,
+    tree.children[index].size,
+  )
+  phrases.join(speaking_children(dump, tree, index).filter_map(child => supplied[child]))
+}
+
+fn join_children(
+  edit phrases: Phrases,
+  dump: Dump,
+  tree: Tree,
+  choices: [Choice?],
+  index: Size,
+) -> PhraseId? {
+  proved require is_element(dump, tree.ownership, index), choices.size == dump.elements.size
+  proved require every child in tree.children[index] {
+    says(phrases.spelled, choices[child]?.phrase, words(dump, tree.ownership, child))
+  }
+
+  spec count = tree.children[index].size
+  claim says(phrases.spelled, result, words_of_children(dump, tree.ownership, index, count))
+  claim (old phrases.spelled).is_prefix_of(phrases.spelled)
+
+  proof children_say(dump, tree.ownership, phrases.spelled, choices, index, count)
+  phrases.join(speaking_children(dump, tree, index).filter_map(child => choices[child]?.phrase))
 }
 
 fn join_references(
   edit phrases: Phrases,
   dump: Dump,
+  ownership: ProofOnly<Ownership>,
   supplied: [PhraseId?],
   index: Size,
 ) -> PhraseId? {
-  proved require every phrase in supplied { phrases.has(phrase) }
-  claim phrases.has(result) and (old phrases.spelled).is_prefix_of(phrases.spelled)
+  proved require is_element(dump, ownership, index), supplied.size == dump.elements.size
+  proved require every target, phrase in supplied {
+    says(phrases.spelled, phrase, supplied_words(dump, ownership, target))
+  }
+
+  claim says(
+    phrases.spelled,
+    result,
+    referenced_words(dump, ownership, dump.elements[index].labelled_by),
+  )
+  claim (old phrases.spelled).is_prefix_of(phrases.spelled)
   claim (result is not none)
     == dump.elements[index].labelled_by.any(id => leads_to_text(id, dump, supplied))
 
   ids = dump.elements[index].labelled_by
   var parts = List<PhraseId>()
-  for id in ids {
+  for at, id in ids {
     invariant (old phrases.spelled).is_prefix_of(phrases.spelled)
     invariant every part in parts { part < phrases.spelled.size }
+    invariant joined(phrases.spelled, parts) == referenced_words(dump, ownership, ids[..at])
 
     if dump.find(id) is some(target) and supplied[target] is some(phrase) {
-      parts.push(phrases.reference(target, phrase))
+      spec before = phrases.spelled
+      part = phrases.reference(target, phrase)
+      proof joined_stays(before, phrases.spelled, parts)
+      parts.push(part)
     }
   }
 
@@ -144,11 +242,30 @@ pub fn Names.source(self, dump: Dump, index: Size) -> Source? { @choice(dump, in
 
 pub fn Names.name(self, dump: Dump, index: Size) -> Name? {
   claim result?.source == @source(dump, index)
+  claim if result is some(name) { is_made_of_labels(name, dump) }
+  claim every ownership: Ownership {
+    if @has_right_words(dump, ownership) { is_name_of(result, dump, ownership, index) }
+  } by {
+    source_is_right(self, dump, ownership, index)
+  }
+
   claim terminates
 
   choice = try @choice(dump, index)
   pieces = @phrases.pieces(choice.phrase)
   Name { text: pieces.map(piece => text_of(dump, piece)).join(" "), source: choice.source, pieces }
+}
+
+// Whether this has the source and the parts that the rules give the element's name.
+pub spec fn is_name_of(found: Name?, dump: Dump, ownership: Ownership, index: Size) -> Bool {
+  is_element(dump, ownership, index)
+    and found?.source == source_of(dump, ownership, index)
+    and if found is some(name) { name.pieces == pieces_of(dump, ownership, index) }
+}
+
+// Whether a name's words are the labels of the elements that it's traced to, joined by spaces.
+pub spec fn is_made_of_labels(name: Name, dump: Dump) -> Bool {
+  name.text == name.pieces.map(piece => dump.elements.get(piece.element)?.label else "").join(" ")
 }
 
 pub fn text_of(dump: Dump, piece: Piece) -> Text {

@@ -21,6 +21,7 @@ pub type Report {
   claim @tree.ownership.follows_links_of(@dump)
   claim @reading_order == @tree.order.filter(index => not @dump.is_hidden[index])
   claim @names.follows_precedence(@dump)
+  claim @names.has_right_words(@dump, @tree.ownership)
   // Just the visible controls that have no name are listed as unnamed, and each is listed once.
   claim every index in @unnamed { index < @dump.elements.size }
   claim every index, element in @dump.elements {

@@ -139,3 +139,13 @@ proof fn spans_nest(tree: Tree, inner: Size, outer: Size) {
   prove subtree(tree.ownership, outer) == tree.order[span.first..span.last + 1]
   subtree_has_the_inside(tree.ownership, inner, outer)
 }
+
+pub proof fn children_come_later(tree: Tree, at: Int) {
+  require 0 <= at < tree.order.size
+  claim every child in tree.children[tree.order[at]] { tree.order[at + 1..].has(child) } by {
+    prove tree.ownership.is_inside(child, tree.order[at])
+    spans_nest(tree, child, tree.order[at])
+    prove tree.order.has(child)
+    prove tree.order[tree.spans[child].first] == child
+  }
+}

@@ -1,0 +1,67 @@
+// Why joining the children's phrases gives the children's words.
+part of names
+
+proof fn children_supply(
+  dump: Dump,
+  ownership: Ownership,
+  spelled: [List<Piece>],
+  supplied: [PhraseId?],
+  index: Size,
+  count: Int,
+) {
+  require is_element(dump, ownership, index), supplied.size == dump.elements.size
+  require 0 <= count <= ownership.children_of(index).size
+  require every child in ownership.children_of(index) {
+    says(spelled, supplied[child], supplied_words(dump, ownership, child))
+  }
+
+  spec heard =
+    ownership.children_of(index)[..count].filter(child => is_heard_in(dump, child, index))
+  claim joined(spelled, heard.filter_map(child => supplied[child]))
+    == supplied_by_children(dump, ownership, index, count)
+
+  if count > 0 {
+    children_supply(dump, ownership, spelled, supplied, index, count - 1)
+  }
+}
+
+proof fn children_say(
+  dump: Dump,
+  ownership: Ownership,
+  spelled: [List<Piece>],
+  choices: [Choice?],
+  index: Size,
+  count: Int,
+) {
+  require is_element(dump, ownership, index), choices.size == dump.elements.size
+  require 0 <= count <= ownership.children_of(index).size
+  require every child in ownership.children_of(index) {
+    says(spelled, choices[child]?.phrase, words(dump, ownership, child))
+  }
+
+  spec heard =
+    ownership.children_of(index)[..count].filter(child => is_heard_in(dump, child, index))
+  claim joined(spelled, heard.filter_map(child => choices[child]?.phrase))
+    == words_of_children(dump, ownership, index, count)
+
+  if count > 0 {
+    children_say(dump, ownership, spelled, choices, index, count - 1)
+  }
+}
+
+proof fn references_have_text(names: Names, dump: Dump, ownership: Ownership, ids: [Text]) {
+  require names.has_right_words(dump, ownership)
+  claim (referenced_words(dump, ownership, ids).size > 0)
+    == ids.any(id => leads_to_text(id, dump, names.supplied))
+
+  if ids.size > 0 {
+    references_have_text(names, dump, ownership, ids[..ids.size - 1])
+  }
+}
+
+pub proof fn source_is_right(names: Names, dump: Dump, ownership: Ownership, index: Size) {
+  require names.has_right_words(dump, ownership), index < dump.elements.size
+  claim names.source(dump, index) == source_of(dump, ownership, index)
+
+  references_have_text(names, dump, ownership, dump.elements[index].labelled_by)
+}
