@@ -1,10 +1,13 @@
 // What each element's name has to be, in terms of the dump alone. Only claims use this. It's a slow
 // and plain account of what names.stet does, so the two mustn't share code.
+part lemmas/naming_rules
+
 import ./dump { Dump }
 import ./names { Source }
 import ./ownership { Ownership }
 import ./phrases { Piece, first_mentions, reached_through }
 import ./roles { is_container_role }
+import ./tree { inside_a_child }
 
 pub spec fn is_element(dump: Dump, ownership: Ownership, index: Size) -> Bool {
   ownership.parents.size == dump.elements.size and index < dump.elements.size
@@ -93,4 +96,66 @@ pub spec fn supplied_by_children(
 // A hidden child only counts inside a parent that's hidden too.
 pub spec fn is_heard_in(dump: Dump, child: Size, parent: Size) -> Bool {
   dump.is_hidden.get(parent) == true or dump.is_hidden.get(child) == false
+}
+
+// The rest checks the rules themselves, against what would mislead the reader of a report.
+
+spec fn is_within(ownership: Ownership, inner: Size, outer: Size) -> Bool {
+  inner == outer or ownership.is_inside(inner, outer)
+}
+
+// Whether `inner` has a label that's visible and is within `outer`, at any depth.
+pub spec fn shows_label_in(dump: Dump, ownership: Ownership, inner: Size, outer: Size) -> Bool {
+  has_label_in(dump, ownership, inner, outer) and not dump.is_hidden[inner]
+}
+
+// Whether `inner` has a label and is within `outer`, at any depth, and is only hidden if that is.
+spec fn has_label_in(dump: Dump, ownership: Ownership, inner: Size, outer: Size) -> Bool {
+  is_element(dump, ownership, inner)
+    and dump.elements[inner].label is not none
+    and is_within(ownership, inner, outer)
+    and (dump.is_hidden.get(outer) == true or not dump.is_hidden[inner])
+}
+
+spec fn refers_to(dump: Dump, ids: [Text], target: Size) -> Bool {
+  ids.any(id => dump.find(id) == target)
+}
+
+// An element with text anywhere inside it has something to say, and supplies text to a reference,
+// even if it's hidden.
+pub proof fn text_inside_is_heard(dump: Dump, ownership: Ownership, inner: Size, outer: Size) {
+  require ownership.places_fairly(dump), is_element(dump, ownership, outer)
+  require has_label_in(dump, ownership, inner, outer)
+  claim supplied_words(dump, ownership, outer).size > 0
+  claim words(dump, ownership, outer).size > 0
+
+  text_rises(dump, ownership, inner, outer)
+}
+
+// Each part of a name is a label in the source that's reported for it. A part that's traced through
+// a reference is within that reference's target, and hidden text only comes from a hidden target.
+pub proof fn pieces_come_from_the_source(
+  dump: Dump,
+  ownership: Ownership,
+  index: Size,
+  piece: Piece,
+) {
+  require is_element(dump, ownership, index), pieces_of(dump, ownership, index).has(piece)
+  claim has_label_in(dump, ownership, piece.element, piece.through else index)
+  claim match source_of(dump, ownership, index) {
+    some(:referenced_label) =>
+      piece.through is some(target) and refers_to(dump, dump.elements[index].labelled_by, target)
+    some(:own_label) => piece == Piece { element: index, through: none }
+    else => ownership.children_of(index).any(child => comes_from(dump, ownership, piece, child))
+  }
+
+  words_come_from_within(dump, ownership, index, piece)
+}
+
+// Whether a piece is a label within this element, or is supplied to something that's within it.
+spec fn comes_from(dump: Dump, ownership: Ownership, piece: Piece, index: Size) -> Bool {
+  target = piece.through else return is_within(ownership, piece.element, index)
+  any inner, element in dump.elements {
+    is_within(ownership, inner, index) and refers_to(dump, element.labelled_by, target)
+  }
 }

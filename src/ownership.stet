@@ -109,6 +109,11 @@ pub spec fn Ownership.follows_links_of(self, dump: Dump) -> Bool {
   @layout() == after_owners(dump, dump.elements.size)
 }
 
+pub spec fn Ownership.places_fairly(self, dump: Dump) -> Bool {
+  @parents.size == dump.elements.size
+    and every index, parent in @parents { is_placed_fairly(dump, index, parent) }
+}
+
 // Whether an element is where it's written, or is visible and under a visible owner that asks for
 // it.
 spec fn is_placed_fairly(dump: Dump, index: Int, parent: Size?) -> Bool {
@@ -126,7 +131,7 @@ spec fn is_placed_fairly(dump: Dump, index: Int, parent: Size?) -> Bool {
 pub fn Ownership.new(dump: Dump) -> Ownership {
   claim result.parents.size == dump.elements.size
   claim result.follows_links_of(dump)
-  claim every index, parent in result.parents { is_placed_fairly(dump, index, parent) }
+  claim result.places_fairly(dump)
 
   var ownership = Ownership {
     parents: dump.parents,

@@ -1,6 +1,7 @@
 // All that the command prints about a dump.
 import ./dump { Dump }
-import ./names { Names, text_of }
+import ./names { Names, source_is_right, text_of }
+import ./naming_rules { nothing_shows_in_unnamed, shows_label_in, source_of }
 import ./ownership { Ownership }
 import ./phrases { Piece }
 import ./roles { is_control_role, kind_of }
@@ -18,7 +19,7 @@ pub type Report {
 }
   claim visits_each_visible_once(@reading_order, @dump)
   // They're read from the top down, with an owned element after its owner's own children.
-  claim @tree.ownership.follows_links_of(@dump)
+  claim @tree.ownership.follows_links_of(@dump) and @tree.ownership.places_fairly(@dump)
   claim @reading_order == @tree.order.filter(index => not @dump.is_hidden[index])
   claim @names.follows_precedence(@dump)
   claim @names.has_right_words(@dump, @tree.ownership)
@@ -28,11 +29,14 @@ pub type Report {
     @unnamed.count_of(index) == Int(
       not @dump.is_hidden[index]
         and is_control_role(element.role)
-        and @names.source(@dump, index) is none
+        and source_of(@dump, @tree.ownership, index) is none
     )
   }
-  // Nobody is sent to mend a control that has a label.
+  // Nobody is sent to mend a control that has a label, or has visible text anywhere inside it.
   claim every index in @unnamed { @dump.elements[index].label is none }
+  claim every index in @unnamed {
+    every inner: Size { not shows_label_in(@dump, @tree.ownership, inner, index) }
+  }
 
 pub fn Report.new(take dump: Dump) -> Report {
   claim identical(result.dump, old dump)
@@ -43,6 +47,18 @@ pub fn Report.new(take dump: Dump) -> Report {
   names = Names(dump, tree)
   reading_order = tree.reading_order(dump)
   unnamed = reading_order.filter(index => is_unnamed_control(dump, names, index))
+  prove every index in 0..dump.elements.size {
+    names.source(dump, index) == source_of(dump, ownership, index)
+  } by {
+    source_is_right(names, dump, ownership, index)
+  }
+
+  prove every index in unnamed {
+    every inner: Size { not shows_label_in(dump, ownership, inner, index) }
+  } by {
+    nothing_shows_in_unnamed(dump, ownership, index)
+  }
+
   warnings = find_warnings(dump, ownership, names)
   Report { dump, tree, names, reading_order, unnamed, warnings }
 }

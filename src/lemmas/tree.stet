@@ -99,7 +99,7 @@ proof fn last_child_ends_subtree(ownership: Ownership, order: [Size], at: Int) {
 }
 
 // What's inside an element is its children, and what's inside those.
-proof fn inside_a_child(ownership: Ownership, inner: Size, outer: Size) {
+pub proof fn inside_a_child(ownership: Ownership, inner: Size, outer: Size) {
   require inner < ownership.parents.size
   claim ownership.is_inside(inner, outer) == ownership.children_of(outer)
     .any(child => inner == child or ownership.is_inside(inner, child))
