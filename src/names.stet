@@ -4,7 +4,7 @@ part lemmas/names
 import ./dump { Dump }
 import ./element { Element }
 import ./naming_rules {
-  is_element, is_heard_in, pieces_of, referenced_words, source_of, supplied_by_children,
+  is_element, is_heard_in, pieces_of, referenced_words, source_of, spoken, supplied_by_children,
   supplied_words, words, words_of_children,
 }
 import ./ownership { Ownership }
@@ -242,7 +242,7 @@ pub fn Names.source(self, dump: Dump, index: Size) -> Source? { @choice(dump, in
 
 pub fn Names.name(self, dump: Dump, index: Size) -> Name? {
   claim result?.source == @source(dump, index)
-  claim if result is some(name) { is_made_of_labels(name, dump) }
+  claim if result is some(name) { name.text == spoken(dump, name.pieces) }
   claim every ownership: Ownership {
     if @has_right_words(dump, ownership) { is_name_of(result, dump, ownership, index) }
   } by {
@@ -261,11 +261,6 @@ pub spec fn is_name_of(found: Name?, dump: Dump, ownership: Ownership, index: Si
   is_element(dump, ownership, index)
     and found?.source == source_of(dump, ownership, index)
     and if found is some(name) { name.pieces == pieces_of(dump, ownership, index) }
-}
-
-// Whether a name's words are the labels of the elements that it's traced to, joined by spaces.
-pub spec fn is_made_of_labels(name: Name, dump: Dump) -> Bool {
-  name.text == name.pieces.map(piece => dump.elements.get(piece.element)?.label else "").join(" ")
 }
 
 pub fn text_of(dump: Dump, piece: Piece) -> Text {

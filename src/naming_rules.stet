@@ -31,6 +31,18 @@ pub spec fn pieces_of(dump: Dump, ownership: Ownership, index: Size) -> [Piece] 
   first_mentions(words(dump, ownership, index))
 }
 
+// The labels of the pieces' elements, joined by spaces.
+pub spec fn spoken(dump: Dump, pieces: [Piece]) -> [u8] {
+  pieces.map(piece => dump.elements.get(piece.element)?.label else "").join(" ")
+}
+
+// Whether this is the element's name, or is none because it has none.
+pub spec fn is_spoken_name(name: Str?, dump: Dump, ownership: Ownership, index: Size) -> Bool {
+  is_element(dump, ownership, index)
+    and (name is none) == (source_of(dump, ownership, index) is none)
+    and if name is some(text) { text == spoken(dump, pieces_of(dump, ownership, index)) }
+}
+
 // The words from the first source that has any. A child adds these to its parent's text.
 pub spec fn words(dump: Dump, ownership: Ownership, index: Size) -> [Piece] {
   require is_element(dump, ownership, index)

@@ -1,11 +1,12 @@
 // All that the command prints about a dump.
 import ./dump { Dump }
-import ./names { Names, source_is_right, text_of }
-import ./naming_rules { nothing_shows_in_unnamed, shows_label_in, source_of }
+import ./names { Name, Names, is_name_of, source_is_right, text_of }
+import ./naming_rules { is_spoken_name, nothing_shows_in_unnamed, shows_label_in, source_of }
 import ./ownership { Ownership }
-import ./phrases { Piece }
+import ./phrases { Piece, mentions }
 import ./roles { is_control_role, kind_of }
 import ./speech { announce, quoted }
+import ./transcript_rules { last_speaker, read_with }
 import ./tree { Tree, visits_each_visible_once }
 import ./warnings { Warning, find_warnings }
 
@@ -21,6 +22,7 @@ pub type Report {
   // They're read from the top down, with an owned element after its owner's own children.
   claim @tree.ownership.follows_links_of(@dump) and @tree.ownership.places_fairly(@dump)
   claim @reading_order == @tree.order.filter(index => not @dump.is_hidden[index])
+  claim @tree.is_in_order(@reading_order)
   claim @names.follows_precedence(@dump)
   claim @names.has_right_words(@dump, @tree.ownership)
   // Just the visible controls that have no name are listed as unnamed, and each is listed once.
@@ -79,29 +81,84 @@ pub fn Report.write<E>(self, print: fn(Str) fails E) fails E {
   for warning in @warnings { print(@row(warning.element, warning.message)) }
 }
 
+// What the transcript has for one element.
+type Entry = announced(name: Str?) | read_with_line(Int)
+
 fn Report.write_transcript<E>(self, print: fn(Str) fails E) fails E {
+  // Each visible element has exactly one entry, in reading order, and it's the right one.
+  claim before Report.write_entry(_, index, entry, _) {
+    @reading_order.get(Report.write_entry.calls.size) == index
+      and @is_right_entry(Report.write_entry.calls.size, entry)
+  }
+
+  claim if succeeds { Report.write_entry.calls.size == @reading_order.size }
+
   print("Transcript ({@reading_order.size})")
 
   // A screen reader doesn't repeat text that it has just said as the name of an element around it.
   // Elements are read from the outside in, so the nearest one is the last to set a text's line.
   var read_with_line = Map<Size, Int>()
-  for index in @reading_order {
+  for at, index in @reading_order {
+    invariant Report.write_entry.calls.size == at
+    invariant every inner: Size { read_with_line.get(inner) == @speakers_line(at, inner) }
+
     element = @dump.elements[index]
     if element.role == "text" and read_with_line.get(index) is some(line) {
-      print(@row(index, "(text read with line {line})"))
+      @write_entry(index, :read_with_line(line), print)
       continue
     }
 
     name = @names.name(@dump, index)
-    print(@row(index, announce(element, name?.text)))
+    prove is_name_of(name, @dump, @tree.ownership, index)
+    @write_entry(index, :announced(name?.text), print)
 
     // A container is read through, even where its label is inside it.
     if name is some(heard) and kind_of(element.role).is_named_by_children {
-      for piece in heard.pieces {
+      for done, piece in heard.pieces {
+        invariant every inner: Size {
+          read_with_line.get(inner)
+            == if mentions(heard.pieces[..done], inner)
+                and @tree.ownership.is_inside(inner, index) {
+                  some(element.line)
+                } else {
+                  @speakers_line(at, inner)
+                }
+        }
+
         if @tree.is_inside(piece.element, index) { read_with_line[piece.element] = element.line }
       }
     }
   }
+}
+
+spec fn Report.is_right_entry(self, at: Size, entry: Entry) -> Bool {
+  require at < @reading_order.size
+
+  other = read_with(@dump, @tree.ownership, @reading_order, at)
+  match entry {
+    :read_with_line(line) => other is some(around) and line == @line_at(around)
+    :announced(name) =>
+      other is none and is_spoken_name(name, @dump, @tree.ownership, @reading_order[at])
+  }
+}
+
+spec fn Report.line_at(self, at: Size) -> Int {
+  require at < @reading_order.size
+
+  @dump.elements[@reading_order[at]].line
+}
+
+spec fn Report.speakers_line(self, count: Size, inner: Size) -> Int? {
+  require count <= @reading_order.size
+
+  @line_at(try last_speaker(@dump, @tree.ownership, @reading_order, count, inner))
+}
+
+fn Report.write_entry<E>(self, index: Size, entry: Entry, print: fn(Str) fails E) fails E {
+  print(@row(index, match entry {
+    :announced(name) => announce(@dump.elements[index], name)
+    :read_with_line(line) => "(text read with line {line})"
+  }))
 }
 
 fn Report.write_sources<E>(self, print: fn(Str) fails E) fails E {

@@ -107,8 +107,17 @@ fn find_spans(
 pub fn Tree.reading_order(self, dump: Dump) -> List<Size> {
   require @children.size == dump.elements.size
   claim visits_each_visible_once(result, dump)
+  claim @is_in_order(result)
 
+  prove @is_in_order(@order)
   @order.filter(index => not dump.is_hidden[index])
+}
+
+// Whether these elements are listed in the order that the tree has them.
+pub spec fn Tree.is_in_order(self, list: [Size]) -> Bool {
+  (every index in list { index < @spans.size }) and every later in 0..list.size {
+    every earlier in 0..later { @spans[list[earlier]].first < @spans[list[later]].first }
+  }
 }
 
 pub spec fn visits_each_visible_once(order: [Size], dump: Dump) -> Bool {

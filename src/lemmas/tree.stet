@@ -149,3 +149,18 @@ pub proof fn children_come_later(tree: Tree, at: Int) {
     prove tree.order[tree.spans[child].first] == child
   }
 }
+
+// Whatever is read between an element and one that's inside it is inside it too.
+pub proof fn later_is_nearer(tree: Tree, inner: Size, outer: Size) {
+  require outer < tree.spans.size, tree.ownership.is_inside(inner, outer)
+  claim tree.spans[outer].first < tree.spans[inner].first
+  claim every other, span in tree.spans {
+    if tree.spans[outer].first < span.first < tree.spans[inner].first {
+      tree.ownership.is_inside(other, outer)
+    }
+  } by {
+    spans_nest(tree, other, outer)
+  }
+
+  spans_nest(tree, inner, outer)
+}
