@@ -43,6 +43,13 @@ pub spec fn is_spoken_name(name: Str?, dump: Dump, ownership: Ownership, index: 
     and if name is some(text) { text == spoken(dump, pieces_of(dump, ownership, index)) }
 }
 
+// Every name is listed with its source, apart from a text's own words.
+pub spec fn is_traced(dump: Dump, ownership: Ownership, index: Size) -> Bool {
+  is_element(dump, ownership, index)
+    and source_of(dump, ownership, index) is some(source)
+    and not (source == :own_label and dump.elements[index].role == "text")
+}
+
 // The words from the first source that has any. A child adds these to its parent's text.
 pub spec fn words(dump: Dump, ownership: Ownership, index: Size) -> [Piece] {
   require is_element(dump, ownership, index)

@@ -1,7 +1,9 @@
 // All that the command prints about a dump.
 import ./dump { Dump }
 import ./names { Name, Names, is_name_of, source_is_right, text_of }
-import ./naming_rules { is_spoken_name, nothing_shows_in_unnamed, shows_label_in, source_of }
+import ./naming_rules {
+  is_spoken_name, is_traced, nothing_shows_in_unnamed, shows_label_in, source_of, spoken,
+}
 import ./ownership { Ownership }
 import ./phrases { Piece, mentions }
 import ./roles { is_control_role, kind_of }
@@ -71,6 +73,10 @@ fn is_unnamed_control(dump: Dump, names: Names, index: Size) -> Bool {
 
 // Passes the report to `print` a line at a time, since it can be far longer than the dump.
 pub fn Report.write<E>(self, print: fn(Str) fails E) fails E {
+  claim if succeeds {
+    Report.write_transcript.calls.size == 1 and Report.write_sources.calls.size == 1
+  }
+
   @write_transcript(print)
   @write_sources(print)
   print("\nUnnamed controls ({@unnamed.size})")
@@ -162,19 +168,42 @@ fn Report.write_entry<E>(self, index: Size, entry: Entry, print: fn(Str) fails E
 }
 
 fn Report.write_sources<E>(self, print: fn(Str) fails E) fails E {
+  // Each visible element's name is listed once, with the source and the parts that the rules give.
+  spec expected = @reading_order.filter(index => is_traced(@dump, @tree.ownership, index))
+  claim before Report.write_source(_, index, name, _) {
+    expected.get(Report.write_source.calls.size) == index
+      and is_name_of(name, @dump, @tree.ownership, index)
+      and name.text == spoken(@dump, name.pieces)
+  }
+
+  claim if succeeds { Report.write_source.calls.size == expected.size }
+
   named = @reading_order.filter(index => @has_name_to_trace(index))
+  prove named == expected
   print("\nName sources ({named.size})")
   for index in named {
     name = @names.name(@dump, index) else panic("an element with a source has a name")
-    title = @dump.elements[index].title()
-    print(@row(index, "{title}: {quoted(name.text)} from {name.source.description}"))
-    if name.source == :own_label { continue }
-    for piece in name.pieces { print("    {printable(@describe(piece))}") }
+    @write_source(index, name, print)
   }
+}
+
+fn Report.write_source<E>(self, index: Size, name: Name, print: fn(Str) fails E) fails E {
+  // Each part is traced once, in order. An own label is on the element's own line.
+  claim before Report.describe(_, piece) { name.pieces.get(Report.describe.calls.size) == piece }
+  claim if succeeds and name.source != :own_label { Report.describe.calls.size == name.pieces.size }
+
+  title = @dump.elements[index].title()
+  print(@row(index, "{title}: {quoted(name.text)} from {name.source.description}"))
+  if name.source == :own_label { return }
+  for piece in name.pieces { print("    {printable(@describe(piece))}") }
 }
 
 // Plain text isn't worth listing as its own source.
 fn Report.has_name_to_trace(self, index: Size) -> Bool {
+  require index < @dump.elements.size
+  claim result == is_traced(@dump, @tree.ownership, index)
+
+  proof source_is_right(@names, @dump, @tree.ownership, index)
   source = @names.source(@dump, index) else return false
   source != :own_label or @dump.elements[index].role != "text"
 }
@@ -195,6 +224,9 @@ fn Report.locate(self, index: Size) -> Text {
 
 // Puts an element's line number before some text about it.
 fn Report.row(self, index: Size, text: Str) -> Text {
+  // Nothing in a dump can split a row, and so pass for another element's.
+  claim not result.has('\n')
+
   width = "{@dump.elements[@dump.elements.size - 1].line}".size
   number = "{@dump.elements[index].line}".pad_end(width)
   "  line {number}  {printable(text)}"
@@ -202,6 +234,8 @@ fn Report.row(self, index: Size, text: Str) -> Text {
 
 // A dump comes from a stranger's bug report, so it mustn't be able to drive the terminal.
 pub fn printable(text: Str) -> Text {
+  claim not result.has('\n')
+
   var safe = ""
   for c in text.chars {
     if c.is_unsafe_to_print() { safe.add("\\u\{{Int(c).hex(4)}}") } else { safe.push_char(c) }
