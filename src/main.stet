@@ -16,6 +16,11 @@ const exit_bad_input: u8 = 2
 const exit_output_lost: u8 = 3
 
 fn main() -> u8 {
+  // A script that goes by the exit code never misses an unnamed control, or gets a false alarm.
+  claim every Report.new(_) returned report {
+    result == exit_output_lost or result == if report.unnamed.is_empty() { 0 } else { 1 }
+  }
+
   options = cli.read<Options>("axread") catch e { return cli.report(e) }
   input = io.reader_or_stdin(options.file?.path()).read_all() catch e {
     return complain(exit_bad_input, "{e}")

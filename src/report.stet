@@ -87,6 +87,16 @@ pub fn Report.write<E>(self, print: fn(Str) fails E) fails E {
   for warning in @warnings { print(@row(warning.element, warning.message)) }
 }
 
+// The whole report at once. The command's `print` waits for its reader, so it's here that writing a
+// report is proved to end.
+pub fn Report.whole_text(self) -> Text {
+  claim terminates
+
+  var output = ""
+  @write(line => output.add("{line}\n"))
+  output
+}
+
 // What the transcript has for one element.
 type Entry = announced(name: Str?) | read_with_line(Int)
 
