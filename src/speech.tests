@@ -18,9 +18,16 @@ test "only a control is called unnamed" {
 test "text and plain containers have no role to say" {
   expect said(`text "Hello"`) == `"Hello"`
   expect said("generic") == "(silent generic)"
+  expect said("none") == "(silent none)" and said("presentation") == "(silent presentation)"
 }
 
 test "a state that's off is only said where a user would hear it" {
   expect said(`checkbox "A" checked=false disabled=false`) == `"A", checkbox, not checked`
   expect said(`button "A" expanded=False pressed=mixed`) == `"A", button, collapsed, partly pressed`
+  expect said(`tab "A" pressed=false selected=false`) == `"A", tab, not pressed, not selected`
+}
+
+test "the ids in other references are never said" {
+  key = each("activedescendant", "controls", "describedby", "details", "errormessage", "flowto")
+  expect said("list {key}=x") == "list" and is_known_state(key)
 }

@@ -11,6 +11,16 @@ check() {
   if [ "$code" != "$(($3 > 0))" ]; then echo "$1: exit code $code"; exit 1; fi
   grep -qxF "Transcript ($2)" out || { echo "$1: $(head -n 1 out)"; exit 1; }
   grep -qxF "Unnamed controls ($3)" out || { echo "$1: $(grep '^Unnamed' out)"; exit 1; }
+  check_rows "$1" Transcript "$2"
+  check_rows "$1" Unnamed "$3"
+}
+
+# Takes a name, a section and a count. The section must have that many rows, all for different lines.
+check_rows() {
+  found=$(awk -v section="$2" '/^[A-Z]/ { inside = $1 == section }
+    inside && $1 == "line" { rows++; if (!seen[$2]++) lines++ }
+    END { print rows + 0, lines + 0 }' out)
+  if [ "$found" != "$3 $3" ]; then echo "$1: the rows and lines in $2 are $found"; exit 1; fi
 }
 
 check form 400000 100000 'for (i = 0; i < 100000; i++) {
@@ -21,7 +31,7 @@ check form 400000 100000 'for (i = 0; i < 100000; i++) {
 check deep_indentation 3001 0 'for (i = 0; i < 3000; i++) { print pad "button"; pad = pad " " }
   print pad "text \"Go\""'
 
-# Each link is checked against all of its owner's ancestors, so this is the slowest shape.
+# Each link is checked against all of its owner's ancestors, so this shape is slow.
 check ownership_circle 50001 0 'n = 50000
   for (i = 0; i < n; i++) print "button #b" i " owns=b" (i + 1) % n
   print "  text \"Go\""'
@@ -38,3 +48,13 @@ check deep_references 300001 0 'n = 300000
   print "button #b0 labelledby=t\n  text #t \"Go\""
   for (i = 1; i < n; i++) print "button #b" i " labelledby=t owns=b" (i - 1)'
 grep -qE '^  line 2 +\(text read with line 1\)$' out || { echo "the text is repeated"; exit 1; }
+
+# One name has a word from each level of a very deep label, and each word is traced.
+check deep_label 200000 0 'n = 100000
+  print "button labelledby=g" (n - 1) "\ntext #g0 \"w\""
+  for (i = 1; i < n; i++) print "group #g" i " owns=g" (i - 1) "\n  text \"w\""'
+[ "$(grep -c '^    - "w" is text' out)" = 100000 ] || { echo "a word isn't traced"; exit 1; }
+
+# Spelling a name walks all the references inside its control, so nesting multiplies the work.
+check nested_references 6000 1 'print "text #t \"Go\"\nbutton #b0"
+  for (i = 1; i < 3000; i++) print "button #b" i " owns=b" (i - 1) "\n  img labelledby=t"'
