@@ -35,7 +35,6 @@ pub fn Names.new(dump: Dump, tree: Tree) -> Names {
   var phrases = Phrases()
   var own = List<PhraseId?>.filled(count, none), supplied = List<PhraseId?>.filled(count, none)
   for at, index in reverse tree.order {
-    invariant every phrase in own { phrases.has(phrase) }
     invariant every phrase in supplied { phrases.has(phrase) }
     invariant every other in tree.order[..at] { not phrases.has_label(other) }
     invariant every other in 0..count {
@@ -59,9 +58,6 @@ pub fn Names.new(dump: Dump, tree: Tree) -> Names {
 
   var choices = List<Choice?>.filled(count, none)
   for at, index in reverse tree.order {
-    invariant every phrase in own { phrases.has(phrase) }
-    invariant every phrase in supplied { phrases.has(phrase) }
-    invariant every choice in choices { phrases.has(choice?.phrase) }
     invariant every other in tree.order[at..] {
       has_right_source(choices[other], dump.elements[other], dump, supplied)
     }
@@ -78,7 +74,6 @@ pub fn Names.new(dump: Dump, tree: Tree) -> Names {
     referenced = join_references(edit phrases, dump, tree.ownership, supplied, index)
     children = join_children(edit phrases, dump, tree, choices, index)
     choices[index] = choose(referenced, own[index], children)
-    prove says(phrases.spelled, choices[index]?.phrase, words(dump, tree.ownership, index))
   }
 
   Names { phrases, supplied, choices }
@@ -212,7 +207,6 @@ fn join_references(
   ids = dump.elements[index].labelled_by
   var parts = List<PhraseId>()
   for at, id in ids {
-    invariant (old phrases.spelled).is_prefix_of(phrases.spelled)
     invariant every part in parts { part < phrases.spelled.size }
     invariant joined(phrases.spelled, parts) == referenced_words(dump, ownership, ids[..at])
 

@@ -123,6 +123,8 @@ pub fn Phrases.pieces(self, start: PhraseId) -> List<Piece> {
 
   var pieces = List<Piece>(), seen = Set<PhraseId>()
   var waiting: List<(PhraseId, Size?)> = [(start, none)]
+
+  // `done` is as much of `whole` as has been spelled out or skipped.
   spec whole = @spelled[start]
   spec var done = whole[..0]
   prove reached_through(whole, none) == whole

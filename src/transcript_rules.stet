@@ -53,8 +53,6 @@ pub proof fn no_text_is_lost(dump: Dump, ownership: Ownership, order: [Size], at
     read_with(dump, ownership, order, other) is none
       and speaks_for(dump, ownership, order[other], order[at])
   }
-
-  finds_last_speaker(dump, ownership, order, at, order[at])
 }
 
 // A text that's in a name which is shown around it is read with that line, or with a nearer one.

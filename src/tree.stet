@@ -91,6 +91,7 @@ fn find_spans(
 
   var spans = List.filled(children.size, Span { first: 0, last: 0 })
   for at, index in reverse order {
+    // An element's last child comes after it, so that child's span is already known.
     invariant every done in at..order.size {
       is_span_of(spans[order[done]], ownership, order[done], done)
     }
@@ -109,7 +110,6 @@ pub fn Tree.reading_order(self, dump: Dump) -> List<Size> {
   claim visits_each_visible_once(result, dump)
   claim @is_in_order(result)
 
-  prove @is_in_order(@order)
   @order.filter(index => not dump.is_hidden[index])
 }
 
@@ -186,7 +186,6 @@ fn depth_first(top: [Size], children: [List<Size>], ownership: Ownership) -> Lis
 
   var order = List<Size>(), waiting = top.reversed()
   while not waiting.is_empty() {
-    invariant every other in waiting { other < children.size }
     invariant order + subtrees(ownership, waiting.reversed()) == subtrees(ownership, top)
     invariant every at in 0..order.size { starts_subtree(ownership, subtrees(ownership, top), at) }
 
@@ -196,7 +195,6 @@ fn depth_first(top: [Size], children: [List<Size>], ownership: Ownership) -> Lis
 
     proof room_for_more(order, waiting, ownership.parents, ownership.ranks)
     proof visit_last(ownership, waiting)
-    prove starts_subtree(ownership, subtrees(ownership, top), order.size)
     index = waiting.remove(waiting.size - 1)
     order.push(index)
     waiting.append(children[index].reversed())

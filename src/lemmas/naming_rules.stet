@@ -32,7 +32,6 @@ proof fn text_rises(dump: Dump, ownership: Ownership, inner: Size, outer: Size) 
 
   if inner != outer and ownership.parents[inner] is some(above) {
     prove ownership.children_of(above).has(inner)
-    prove if dump.is_hidden[above] { dump.is_hidden[inner] }
     count = ownership.children_of(above).size
     if supplied_words(dump, ownership, inner).first() is some(piece) {
       children_add_up(dump, ownership, above, count, piece)

@@ -12,9 +12,7 @@ pub proof fn joined_stays(spelled: [List<Piece>], longer: [List<Piece>], parts: 
 
 proof fn spellings_stay(all: [Phrase], spelled: [List<Piece>], added: [Piece]) {
   require every id, phrase in all { spells(phrase, id, spelled) }
-  claim every id, phrase in all { spells(phrase, id, spelled + [added]) } by {
-    if phrase is :sequence(parts) { joined_stays(spelled, spelled + [added], parts) }
-  }
+  claim every id, phrase in all { spells(phrase, id, spelled + [added]) }
 }
 
 spec fn covers(done: [Piece], pieces: [Piece]) -> Bool {
@@ -48,20 +46,12 @@ spec fn has_seen_labels(all: [Phrase], seen: [PhraseId], done: [Piece]) -> Bool 
   }
 }
 
-proof fn mentions_join(a: [Piece], b: [Piece], through: Size?) {
-  claim every element: Size {
-    mentions(a + reached_through(b, through), element)
-      == (mentions(a, element) or mentions(b, element))
-  }
-}
-
 proof fn repeats_add_nothing(done: [Piece], more: [Piece]) {
   require covers(done, more)
   claim first_mentions(done + more) == first_mentions(done)
 
   if more.size > 0 {
     repeats_add_nothing(done, more[..more.size - 1])
-    prove (done + more)[..done.size + more.size - 1] == done + more[..more.size - 1]
     prove mentions(done + more[..more.size - 1], more[more.size - 1].element)
   }
 }
@@ -80,7 +70,6 @@ proof fn mark_seen(
   decreases waiting.size
 
   if waiting.last() is some((top, through)) {
-    mentions_join(done, spelled[top], through)
     next = done + reached_through(spelled[top], through)
     mark_seen(spelled, seen, next, waiting[..waiting.size - 1], whole, id)
   }
@@ -120,15 +109,10 @@ proof fn after_pop(
     is_on_track(spelled, seen + [id], done, waiting + [(part, some(target))], whole)
   }
 
-  prove (waiting + [(id, through)])[..waiting.size] == waiting
-  prove spells(phrases.all[id], id, spelled)
-  mentions_join(done, spelled[id], through)
   mark_seen(spelled, seen, next, waiting, whole, id)
   if seen.has(id) {
     repeats_add_nothing(done, reached_through(spelled[id], through))
   }
-
-  if phrases.all[id] is :label(element) { prove next == done + [Piece { element, through }] }
 
   if phrases.all[id] is :reference(target, part) {
     prove reached_through(spelled[id], through) == reached_through(spelled[part], target)
@@ -155,6 +139,5 @@ proof fn push_part(
 
   claim is_on_track(spelled, seen, before, waiting + [(part, through)], whole)
 
-  mentions_join(done, joined(spelled, parts[..parts.size - 1]), through)
   prove after == before + reached_through(spelled[part], through)
 }

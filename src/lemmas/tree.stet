@@ -39,10 +39,6 @@ proof fn distinct_by_count(indexes: [Size]) {
   claim indexes.all_distinct(index => index)
 }
 
-proof fn subtrees_join(ownership: Ownership, a: [Size], b: [Size]) {
-  claim subtrees(ownership, a + b) == subtrees(ownership, a) + subtrees(ownership, b)
-}
-
 proof fn first_subtrees_unfold(ownership: Ownership, index: Size, count: Int) {
   require 0 <= count <= ownership.children_of(index).size
   claim first_subtrees(ownership, index, count)
@@ -71,8 +67,6 @@ proof fn visit_last(ownership: Ownership, waiting: [Size]) {
   prove waiting.reversed() == [index] + rest.reversed()
   prove (rest + children.reversed()).reversed() == children + rest.reversed()
   subtree_unfolds(ownership, index)
-  subtrees_join(ownership, [index], rest.reversed())
-  subtrees_join(ownership, children, rest.reversed())
 }
 
 proof fn last_child_ends_subtree(ownership: Ownership, order: [Size], at: Int) {
@@ -85,16 +79,6 @@ proof fn last_child_ends_subtree(ownership: Ownership, order: [Size], at: Int) {
       and order[end - subtree(ownership, child).size] == child
   } else {
     end == at + 1
-  }
-
-  subtree_unfolds(ownership, order[at])
-  if children.last() is some(child) {
-    prove children == children[..children.size - 1] + [child]
-    subtrees_join(ownership, children[..children.size - 1], [child])
-    prove subtree(ownership, order[at])
-      == [order[at]]
-        + subtrees(ownership, children[..children.size - 1])
-        + subtree(ownership, child)
   }
 }
 
@@ -136,17 +120,14 @@ proof fn spans_nest(tree: Tree, inner: Size, outer: Size) {
 
   prove tree.order.has(inner) and tree.order.has(outer)
   prove tree.order[span.first] == outer and tree.order[tree.spans[inner].first] == inner
-  prove subtree(tree.ownership, outer) == tree.order[span.first..span.last + 1]
   subtree_has_the_inside(tree.ownership, inner, outer)
 }
 
 pub proof fn children_come_later(tree: Tree, at: Int) {
   require 0 <= at < tree.order.size
   claim every child in tree.children[tree.order[at]] { tree.order[at + 1..].has(child) } by {
-    prove tree.ownership.is_inside(child, tree.order[at])
     spans_nest(tree, child, tree.order[at])
     prove tree.order.has(child)
-    prove tree.order[tree.spans[child].first] == child
   }
 }
 
@@ -158,8 +139,6 @@ pub proof fn later_is_nearer(tree: Tree, inner: Size, outer: Size) {
     if tree.spans[outer].first < span.first < tree.spans[inner].first {
       tree.ownership.is_inside(other, outer)
     }
-  } by {
-    spans_nest(tree, other, outer)
   }
 
   spans_nest(tree, inner, outer)
