@@ -88,22 +88,43 @@ through, even the text that labels it. NOTES.md has the finer rules.
 
 ## What's proved, and what's tested
 Proved, for every dump that's been parsed:
-- The reading order has each visible element exactly once, and no element that's hidden or is
-  indented under a hidden one, whatever the ownership links say.
-- If any referenced element supplies text, the name's source is the referenced label. Otherwise it's
-  the element's own label, if it has one, and only then can it be the children. An element with a
-  label supplies text even if it's hidden. That one supplies its children's text is only tested.
-- The unnamed list has exactly the visible controls for which no name was found, and never one that
-  has its own label.
+- **Lines and ids.** Each element has the number of the line that it was read from, and no two have
+  the same one. An id leads to the first element that has it.
+- **Order.** The reading order has each visible element exactly once, and no element that's hidden
+  or is indented under a hidden one, whatever the ownership links say. An element comes first, then
+  its own children, and then what it owns, in the order of its links. Just the links that NOTES.md
+  allows are followed.
+- **Names.** A name's source and its words are those of the first of these that has any text: the
+  referenced labels, the element's own label, and, unless it's a container, its children. A
+  referenced element, hidden or not, supplies its own label or else its children's text. No element
+  is heard twice in one name.
+- **Traces.** Every visible element's name is listed with its source, apart from a text's own words.
+  Unless it's an own label, each of its parts is traced, in order, to the element whose label it is.
+  That element is within the source that's reported, or is supplied by a reference from within it.
+- **Unnamed controls.** The controls are exactly the 17 roles above. The unnamed list has exactly the
+  visible controls that have no name, and never one that has a label, or visible text at any depth
+  inside it. Unless output is lost, the exit code is 0 if that list is empty, and 1 if it isn't.
+- **The transcript.** Each visible element has exactly one entry, in reading order, and nothing in a
+  dump can put a line feed in one. A text that's read with line N is inside that element, and is part
+  of the name that line N shows. A text that's part of a name shown around it, other than a
+  container's, is always read with the nearest such line. Every other entry has its element's name,
+  if there is one.
 
-It's also proved that parsing, following links and working out a name always end, however the
-references circle.
+It's also proved that parsing, following links, working out names and writing the report always end,
+however the references circle. The names and the transcript are proved against the plain rules in
+src/naming_rules.stet and src/transcript_rules.stet.
 
-Only tested: reading the format, looking up ids, which roles are controls, which links are followed
-and the order that results, finding children's text, the words of each name and their trace, which
-texts are read with another line, the warnings, and printing. Whole reports, up to the warnings, are
-compared with a slow model on generated dumps. Their transcripts are also checked for a text that's
-repeated or lost. Most indexes are checked at run time.
+The proofs stop at the text on either side. These are only tested:
+- Reading the input and its format: which lines are blank or comments, what a line says, and which
+  parent its indentation gives it.
+- The wording of the report: turning an entry, a source, a trace or the unnamed list into printed
+  rows, with their line numbers, quotes and states, and the headings above them.
+- The warnings, the escaping of other control characters, and the exit codes 2 and 3.
 
-A dump of 600,000 elements takes under a second. Each ownership link costs a step for each of its
-owner's ancestors, so a single chain of 100,000 links takes about 8 seconds.
+Whole reports, up to the warnings, are compared with a slow model on generated dumps. Their
+transcripts are also checked for a text that's repeated or lost. Every role is tried by name.
+
+It isn't proved that the command never panics, and most indexes are checked at run time. Nor is its
+speed proved. A dump of 600,000 elements takes under a second, but two things cost a step for each
+element around them: an ownership link, and a reference inside a control. So a single chain of
+100,000 links takes about 10 seconds, and so do 20,000 nested buttons that each hold a reference.

@@ -16,7 +16,7 @@ const exit_bad_input: u8 = 2
 const exit_output_lost: u8 = 3
 
 fn main() -> u8 {
-  // A script that goes by the exit code never misses an unnamed control, or gets a false alarm.
+  // Unless output is lost, the exit code says whether the report has an unnamed control.
   claim every Report.new(_) returned report {
     result == exit_output_lost or result == if report.unnamed.is_empty() { 0 } else { 1 }
   }
