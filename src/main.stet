@@ -17,6 +17,7 @@ const exit_output_lost: u8 = 3
 
 fn main() -> u8 {
   // Unless output is lost, the exit code says whether the report has an unnamed control.
+  claim after parse_dump(_) returned _ { Report.new returned _ }
   claim every Report.new(_) returned report {
     result == exit_output_lost or result == if report.unnamed.is_empty() { 0 } else { 1 }
   }
