@@ -31,3 +31,9 @@ test "the ids in other references are never said" {
   key = each("activedescendant", "controls", "describedby", "details", "errormessage", "flowto")
   expect said("list {key}=x") == "list" and is_known_state(key)
 }
+
+test "a slider's or a field's words aren't taken for a state that's on or off" {
+  expect said(`slider "Blend" valuetext="Mixed"`) == `"Blend", slider, valuetext Mixed`
+  expect said(`textbox "Answer" placeholder="False"`) == `"Answer", textbox, placeholder False`
+  expect said(`radio "A" description="True"`) == `"A", radio, description True`
+}
