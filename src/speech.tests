@@ -37,3 +37,21 @@ test "a slider's or a field's words aren't taken for a state that's on or off" {
   expect said(`textbox "Answer" placeholder="False"`) == `"Answer", textbox, placeholder False`
   expect said(`radio "A" description="True"`) == `"A", radio, description True`
 }
+
+// These are all the properties that ARIA gives the type "string", and `value`.
+test "an attribute that holds words says them in the same way, whatever they are" {
+  keys = """
+    braillelabel brailleroledescription colindextext description keyshortcuts placeholder
+    roledescription rowindextext value valuetext
+    """
+
+  for key in keys.words() {
+    ordinary = said("slider {key}=Warm")
+    expect ordinary.contains("Warm")
+    for token in "True False Mixed Undefined None On Off Yes No 0 1".words() {
+      for word in ["{token}", token.lower_ascii(), token.upper_ascii()] {
+        expect said("slider {key}={word}") == ordinary.replace("Warm", word)
+      }
+    }
+  }
+}
