@@ -50,6 +50,8 @@
 - Plain text isn't listed as its own name's source.
 - A state that's false is silent, apart from checked, pressed, selected and expanded. References
   other than labelledby and owns, such as describedby, are accepted and have no effect.
+- An attribute that holds words, such as a placeholder, a description or a valuetext, is read as it's
+  written, even if it's "true", "false" or "mixed".
 - A syntax error, an attribute that's given twice or indentation that doesn't line up refuses the
   whole dump, with the line's number. An empty dump gives an empty report.
 - Control characters and direction marks are printed as `\u{…}`.
