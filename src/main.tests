@@ -74,3 +74,17 @@ test "a reader that goes away ends the tool with 141" with scenarios {
     expect process.wait_for_exit(1m) == 141
   })
 }
+
+test "a dump whose lines end in a lone CR doesn't pass as having no unnamed control"
+    with scenarios {
+  with_tool(() => {
+    refusal = CommandResult {
+      exit_code: 2,
+      stderr: "axread: line 1: a line must end with LF or CR LF\n",
+    }
+
+    expect run_command("", input: "// A dump\rmain\r  button\r") == refusal
+    expect run_command("", input: "main\r  button\r") == refusal
+    expect run_command("", input: "button\rtext \"Go\"\r") == refusal
+  })
+}
