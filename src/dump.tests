@@ -27,3 +27,28 @@ test "an id stands for the first element that has it" {
   dump = parse_dump("a\nb #x\nc #x")
   expect dump.find("x") == 1 and dump.find("X") is none
 }
+
+// Unicode's line breaks, apart from LF and CR LF. An editor may start a new line at any of them.
+const other_breaks: List<Text> = ["\u{b}", "\u{c}", "\r", "\u{85}", "\u{2028}", "\u{2029}"]
+
+test "another kind of line break never merges, swallows or indents the element after it" {
+  first =
+    each("", " ", "// why", "list", "list #a", `list "A"`, "list busy ", "list x=1", "list // why")
+  indent = each("", "  ")
+  for line_break in other_breaks {
+    expect parse_dump("main\n{first}{line_break}{indent}button\n") fails SyntaxError {
+      line: 2,
+      message: "a line must end with LF or CR LF",
+    }
+  }
+}
+
+test "another kind of line break is just a space in a label, or with nothing after it" {
+  for line_break in other_breaks {
+    lines = ["// why", "", "main // why", " button \"A{line_break}B\""]
+    dump = parse_dump(lines.map(line => "{line}{line_break} \r\n").join(""))
+    expect dump.elements
+      == [Element { line: 3, role: "main" }, Element { line: 4, role: "button", label: "A B" }]
+    expect dump.parents == [none, 0]
+  }
+}
