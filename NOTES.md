@@ -54,4 +54,6 @@
   written, even if it's "true", "false" or "mixed".
 - A syntax error, an attribute that's given twice or indentation that doesn't line up refuses the
   whole dump, with the line's number. An empty dump gives an empty report.
+- Lines end with LF or CR LF. Any other line break, such as a lone CR or U+2028, refuses the dump if
+  it's in an element's indentation, between the parts of a line or in the middle of a comment.
 - Control characters and direction marks are printed as `\u{…}`.

@@ -1,6 +1,6 @@
 // A dump as it's written: its elements in order, and which is indented under which.
 import unicode
-import ./element { Element, SyntaxError, parse_element }
+import ./element { Element, SyntaxError, parse_element, refuse_line_breaks }
 
 // Other modules refer to an element by its index in `elements`.
 pub type Dump {
@@ -86,10 +86,14 @@ pub fn parse_dump(text: Str) -> Dump {
       is_skipped(split_indent(lines[done]).1) or dump.elements.any(each => each.line == done + 1)
     }
 
-    (indent, content) = split_indent(whole_line)
-    if is_skipped(content) { continue }
-
     line = at + 1
+    (indent, content) = split_indent(whole_line)
+    if is_skipped(content) {
+      refuse_line_breaks(unicode.trim(content), line)
+      continue
+    }
+
+    refuse_line_breaks(indent, line)
     close_down_to_parent(edit open, indent, line)
     index = dump.elements.size
     dump.add(parse_element(content, line), open.last()?.index)

@@ -38,7 +38,13 @@ pub fn parse_element(text: Str, line: Int) -> Element {
   var element = Element { line, role: role.lower_ascii() }, keys = Set<Text>()
   loop {
     gap = input.eat_chars_while(c => c.is_space())
-    if input.is_at_end() or input.rest.starts_with("//") { return element }
+    if input.is_at_end() { return element }
+    refuse_line_breaks(gap, line)
+    if input.rest.starts_with("//") {
+      refuse_line_breaks(unicode.trim(input.rest), line)
+      return element
+    }
+
     if gap.is_empty() {
       fail SyntaxError { line, message: "expected a space before {next_word(input)}" }
     }
@@ -47,6 +53,13 @@ pub fn parse_element(text: Str, line: Int) -> Element {
     if keys.has(key) { fail SyntaxError { line, message: "{key} is given twice" } }
     keys.add(key)
     element.set(key, value)
+  }
+}
+
+// An editor may start a new line at any of these, so one mustn't pass for a space or a comment.
+pub fn refuse_line_breaks(text: Str, line: Int) {
+  if text.chars.any(c => c is '\u{b}' | '\u{c}' | '\r' | '\u{85}' | '\u{2028}' | '\u{2029}') {
+    fail SyntaxError { line, message: "a line must end with LF or CR LF" }
   }
 }
 
