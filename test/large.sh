@@ -31,8 +31,7 @@ check form 400000 100000 'for (i = 0; i < 100000; i++) {
 check deep_indentation 3001 0 'for (i = 0; i < 3000; i++) { print pad "button"; pad = pad " " }
   print pad "text \"Go\""'
 
-# Each link is checked against all of its owner's ancestors, so this shape is slow.
-check ownership_circle 50001 0 'n = 50000
+check ownership_circle 400001 0 'n = 400000
   for (i = 0; i < n; i++) print "button #b" i " owns=b" (i + 1) % n
   print "  text \"Go\""'
 
