@@ -35,6 +35,19 @@ check ownership_circle 400001 0 'n = 400000
   for (i = 0; i < n; i++) print "button #b" i " owns=b" (i + 1) % n
   print "  text \"Go\""'
 
+# No order of links may cost a step for each ancestor, whether they're followed or ignored.
+check links_to_every_ancestor 600001 0 'n = 300000
+  for (i = n; i > 0; i--) print "group #g" i "\n  group #a" i " owns=g" (i + 1)
+  printf "group #g%d owns=a1", n + 1
+  for (i = 2; i <= n; i++) printf ",a%d", i'
+[ "$(grep -c 'inside itself$' out)" = 300000 ] || { echo "a circular link is followed"; exit 1; }
+
+check moves_between_deep_trees 900001 0 'n = 300000
+  for (i = n; i > 0; i--) print "group #g" i "\n  group #a" i " owns=g" (i + 1)
+  for (i = n; i > 0; i--) print "group #h" i " owns=h" (i + 1)
+  printf "group #h%d owns=a1", n + 1
+  for (i = 1; i < n; i++) printf ",a%d", i * 7919 % n + 1'
+
 check label_circle 100000 100000 'n = 100000
   for (i = 0; i < n; i++) print "button #b" i " labelledby=b" (i + 1) % n'
 
