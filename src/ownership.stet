@@ -1,5 +1,6 @@
 // Each element's parent, once the `owns` links have been followed.
 import ./dump { Dump }
+import ./forest { Ranks, is_forest, lies_within, ranks_after_move }
 
 pub table Refusal | explanation: Str {
   missing         | "no element has that id"
@@ -22,38 +23,9 @@ pub type Ownership {
   claim is_forest(@parents, @ranks)
   claim every index in @moved { index < @parents.size }
 
-// A number for each element that's greater than its parent's. There are none if parents circle.
-pub spec data Ranks { of: List<Int> }
-
-pub spec fn is_forest(parents: [Size?], ranks: Ranks) -> Bool {
-  ranks.of.size == parents.size and every index, parent in parents {
-    ranks.of[index] >= 0
-      and if parent is some(above) { above < parents.size and ranks.of[above] < ranks.of[index] }
-  }
-}
-
-spec fn lies_within(parents: [Size?], ranks: Ranks, inner: Int, outer: Int) -> Bool {
-  require is_forest(parents, ranks), 0 <= inner < parents.size
-  decreases ranks.of[inner]
-
-  inner == outer or (parents[inner] is some(above) and lies_within(parents, ranks, above, outer))
-}
-
 // Whether `outer` is `inner`'s parent, or its parent's parent, and so on.
 pub spec fn Ownership.is_inside(self, inner: Size, outer: Size) -> Bool {
   inner != outer and inner < @parents.size and lies_within(@parents, @ranks, inner, outer)
-}
-
-// Lifts the ranks of all that's moving above its new owner's.
-spec fn ranks_after_move(parents: [Size?], ranks: Ranks, owner: Int, target: Int) -> Ranks {
-  require is_forest(parents, ranks), 0 <= owner < parents.size
-
-  Ranks {
-    of: range_list(0, parents.size).map(index => {
-      ranks.of[index]
-        + if lies_within(parents, ranks, index, target) { ranks.of[owner] + 1 } else { 0 }
-    }),
-  }
 }
 
 // What some of a dump's links have done.

@@ -2,7 +2,8 @@
 part lemmas/tree
 
 import ./dump { Dump }
-import ./ownership { Ownership, Ranks, is_forest }
+import ./forest { Ranks, is_forest }
+import ./ownership { Ownership }
 
 pub type Tree {
   // Each element's children, in reading order.
