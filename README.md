@@ -125,6 +125,6 @@ Whole reports, up to the warnings, are compared with a slow model on generated d
 transcripts are also checked for a text that's repeated or lost. Every role is tried by name.
 
 It isn't proved that the command never panics, and most indexes are checked at run time. Nor is its
-speed proved. A dump of 600,000 elements takes under a second, but two things cost a step for each
-element around them: an ownership link, and a reference inside a control. So a single chain of
-100,000 links takes about 10 seconds, and so do 20,000 nested buttons that each hold a reference.
+speed proved. A dump of 600,000 elements takes a second or two, whatever its ownership links say.
+But each control spells out all that's inside it, so deeply nested controls take quadratic time.
+20,000 nested buttons that each hold a reference take 10 to 30 seconds.

@@ -1,6 +1,6 @@
 // Each element's parent, once the `owns` links have been followed.
 import ./dump { Dump }
-import ./forest { Ranks, is_forest, lies_within, ranks_after_move }
+import ./forest { Forest, Ranks, is_forest, lies_within, ranks_after_move }
 
 pub table Refusal | explanation: Str {
   missing         | "no element has that id"
@@ -71,14 +71,15 @@ spec fn is_layout_of(layout: Layout, dump: Dump) -> Bool {
   layout.parents.size == dump.elements.size and is_forest(layout.parents, layout.ranks)
 }
 
-spec fn Ownership.layout(self) -> Layout {
-  Layout { parents: @parents, moved: @moved.keys(), ranks: @ranks }
+spec fn layout_of(forest: Forest, moved: Set<Size>) -> Layout {
+  Layout { parents: forest.parents, moved: moved.keys(), ranks: forest.ranks }
 }
 
 // Whether just the links that the rule allows have been followed, in the order that they're
 // written.
 pub spec fn Ownership.follows_links_of(self, dump: Dump) -> Bool {
-  @layout() == after_owners(dump, dump.elements.size)
+  Layout { parents: @parents, moved: @moved.keys(), ranks: @ranks }
+    == after_owners(dump, dump.elements.size)
 }
 
 pub spec fn Ownership.places_fairly(self, dump: Dump) -> Bool {
@@ -105,66 +106,48 @@ pub fn Ownership.new(dump: Dump) -> Ownership {
   claim result.follows_links_of(dump)
   claim result.places_fairly(dump)
 
-  var ownership = Ownership {
-    parents: dump.parents,
-    ranks: proof_only(Ranks { of: range_list(0, dump.parents.size) }),
-  }
-
+  var forest = Forest(dump.parents, proof_only(Ranks { of: range_list(0, dump.parents.size) }))
+  var moved = Set<Size>(), ignored = List<IgnoredLink>()
   for owner, element in dump.elements {
-    invariant ownership.layout() == after_owners(dump, owner)
-    invariant every index, parent in ownership.parents { is_placed_fairly(dump, index, parent) }
+    invariant layout_of(forest, moved) == after_owners(dump, owner)
+    invariant every index, parent in forest.parents { is_placed_fairly(dump, index, parent) }
+    invariant every index in moved { index < forest.parents.size }
 
     for at, id in element.owns {
-      invariant ownership.layout()
+      invariant layout_of(forest, moved)
         == after_links(after_owners(dump, owner), dump, owner, element.owns[..at])
-      invariant every index, parent in ownership.parents { is_placed_fairly(dump, index, parent) }
+      invariant every index, parent in forest.parents { is_placed_fairly(dump, index, parent) }
+      invariant every index in moved { index < forest.parents.size }
 
-      refusal = if dump.find(id) is some(target) {
-        ownership.follow(dump, owner, target)
-      } else {
-        Refusal.missing
-      }
-
-      if refusal is some(why) {
-        ownership.ignored.push(IgnoredLink { owner, id, refusal: why })
+      if follow(edit forest, edit moved, dump, owner, id) is some(refusal) {
+        ignored.push(IgnoredLink { owner, id, refusal })
       }
     }
   }
 
-  ownership
+  Ownership { parents: forest.parents, moved, ignored, ranks: forest.ranks }
 }
 
-// Moves `target` under `owner`, or says why not. Hidden elements take no part, so that a link can
-// neither hide an element nor reveal one.
-fn Ownership.follow(edit self, dump: Dump, owner: Size, target: Size) -> Refusal? {
-  require owner < @parents.size, target < @parents.size
-  claim @parents.size == old @parents.size
+// Moves the element with this id under `owner`, or says why not. Hidden elements take no part, so
+// that a link can neither hide an element nor reveal one.
+fn follow(
+  edit forest: Forest,
+  edit moved: Set<Size>,
+  dump: Dump,
+  owner: Size,
+  id: Str,
+) -> Refusal? {
+  proved require forest.parents.size == dump.elements.size, owner < dump.elements.size
+  claim layout_of(forest, moved) == after_link(layout_of(old forest, old moved), dump, owner, id)
 
+  target = dump.find(id) else return :missing
   if dump.is_hidden[owner] { return :hidden_owner }
   if dump.is_hidden[target] { return :hidden_target }
-  if @moved.has(target) { return :already_owned }
-  if @is_within(owner, target) { return :circular }
+  if moved.has(target) { return :already_owned }
+  if not forest.move(owner, target) { return :circular }
 
-  @ranks = proof_only(ranks_after_move(@parents, @ranks, owner, target))
-  @parents[target] = owner
-  @moved.add(target)
+  moved.add(target)
   none
-}
-
-// Whether `inner` is `outer` or is somewhere below it.
-fn Ownership.is_within(self, inner: Size, outer: Size) -> Bool {
-  require inner < @parents.size
-  claim result == lies_within(@parents, @ranks, inner, outer)
-  claim terminates
-
-  var at = inner
-  while at != outer {
-    decreases @ranks.of[at]
-
-    at = @parents[at] else return false
-  }
-
-  true
 }
 
 // An element's own children that no link has moved, as they're written, and then the elements that
