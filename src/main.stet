@@ -16,11 +16,16 @@ const exit_bad_input: u8 = 2
 const exit_output_lost: u8 = 3
 
 fn main() -> u8 {
-  // Unless output is lost, the exit code says whether the report has an unnamed control.
-  claim after parse_dump(_) returned _ { Report.new returned _ }
+  // Every dump that parses gets a report, and once that's written, the exit code says whether it
+  // has an unnamed control.
+  claim after parse_dump(_) returned _ { Report.new returned _ and io.with_stdout called }
   claim every Report.new(_) returned report {
-    result == exit_output_lost or result == if report.unnamed.is_empty() { 0 } else { 1 }
+    result == if io.with_stdout returned _ { Int(not report.unnamed.is_empty()) } else { 3 }
   }
+
+  // No dump passes without a report.
+  claim if cli.read returned _ and Report.new never called { result == 2 }
+  claim Report.write returned _ or not (io.with_stdout returned _)
 
   options = cli.read<Options>("axread") catch e { return cli.report(e) }
   input = io.reader_or_stdin(options.file?.path()).read_all() catch e {
