@@ -72,6 +72,7 @@ pub fn parse_dump(text: Str) -> Dump {
   }
 
   claim terminates
+  claim never panics
 
   var dump = Dump {}, open = List<Open>()
   for at, whole_line in text.trim_prefix("\u{feff}").lines() {
@@ -85,6 +86,8 @@ pub fn parse_dump(text: Str) -> Dump {
     invariant every done in 0..at {
       is_skipped(split_indent(lines[done]).1) or dump.elements.any(each => each.line == done + 1)
     }
+
+    invariant every above in open { above.index < dump.elements.size }
 
     line = at + 1
     (indent, content) = split_indent(whole_line)

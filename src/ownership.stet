@@ -22,6 +22,7 @@ pub type Ownership {
   // No element is inside itself.
   claim is_forest(@parents, @ranks)
   claim every index in @moved { index < @parents.size }
+  claim every link in @ignored { link.owner < @parents.size }
 
 // Whether `outer` is `inner`'s parent, or its parent's parent, and so on.
 pub spec fn Ownership.is_inside(self, inner: Size, outer: Size) -> Bool {
@@ -112,12 +113,14 @@ pub fn Ownership.new(dump: Dump) -> Ownership {
     invariant layout_of(forest, moved) == after_owners(dump, owner)
     invariant every index, parent in forest.parents { is_placed_fairly(dump, index, parent) }
     invariant every index in moved { index < forest.parents.size }
+    invariant every link in ignored { link.owner < dump.elements.size }
 
     for at, id in element.owns {
       invariant layout_of(forest, moved)
         == after_links(after_owners(dump, owner), dump, owner, element.owns[..at])
       invariant every index, parent in forest.parents { is_placed_fairly(dump, index, parent) }
       invariant every index in moved { index < forest.parents.size }
+      invariant every link in ignored { link.owner < dump.elements.size }
 
       if follow(edit forest, edit moved, dump, owner, id) is some(refusal) {
         ignored.push(IgnoredLink { owner, id, refusal })

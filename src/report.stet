@@ -2,7 +2,8 @@
 import ./dump { Dump }
 import ./names { Name, Names, is_name_of, source_is_right, text_of }
 import ./naming_rules {
-  is_spoken_name, is_traced, nothing_shows_in_unnamed, shows_label_in, source_of, spoken,
+  is_spoken_name, is_traced, nothing_shows_in_unnamed, pieces_have_labels, shows_label_in,
+  source_of, spoken,
 }
 import ./ownership { Ownership }
 import ./phrases { Piece, mentions }
@@ -41,10 +42,12 @@ pub type Report {
   claim every index in @unnamed {
     every inner: Size { not shows_label_in(@dump, @tree.ownership, inner, index) }
   }
+  claim every warning in @warnings { warning.element < @dump.elements.size }
 
 pub fn Report.new(take dump: Dump) -> Report {
   claim identical(result.dump, old dump)
   claim terminates
+  claim never panics
 
   ownership = Ownership(dump)
   tree = Tree(ownership)
@@ -91,6 +94,7 @@ pub fn Report.write<E>(self, print: fn(Str) fails E) fails E {
 // report is proved to end.
 pub fn Report.whole_text(self) -> Text {
   claim terminates
+  claim never panics
 
   var output = ""
   @write(line => output.add("{line}\n"))
@@ -124,6 +128,7 @@ fn Report.write_transcript<E>(self, print: fn(Str) fails E) fails E {
       continue
     }
 
+    proof pieces_have_labels(@dump, @tree.ownership, index)
     name = @names.name(@dump, index)
     prove is_name_of(name, @dump, @tree.ownership, index)
     @write_entry(index, :announced(name?.text), print)
@@ -192,6 +197,8 @@ fn Report.write_sources<E>(self, print: fn(Str) fails E) fails E {
   prove named == expected
   print("\nName sources ({named.size})")
   for index in named {
+    prove @reading_order.has(index)
+    proof pieces_have_labels(@dump, @tree.ownership, index)
     name = @names.name(@dump, index) else panic("an element with a source has a name")
     @write_source(index, name, print)
   }

@@ -9,6 +9,9 @@ pub data Warning { element: Size, message: Text }
 
 // The warnings are in the order of the dump's lines.
 pub fn find_warnings(dump: Dump, ownership: Ownership, names: Names) -> List<Warning> {
+  proved require ownership.parents.size == dump.elements.size
+  claim every warning in result { warning.element < dump.elements.size }
+
   var warnings = List<Warning>()
   for index in 0..dump.elements.size {
     for message in element_warnings(dump, names, index) {

@@ -123,3 +123,14 @@ pub proof fn nothing_shows_in_unnamed(dump: Dump, ownership: Ownership, index: S
     }
   }
 }
+
+// Each part of a name has a label to print, and lines to trace it to.
+pub proof fn pieces_have_labels(dump: Dump, ownership: Ownership, index: Size) {
+  require is_element(dump, ownership, index)
+  claim every piece in pieces_of(dump, ownership, index) {
+    dump.elements.get(piece.element)?.label is not none
+      and (piece.through else index) < dump.elements.size
+  } by {
+    pieces_come_from_the_source(dump, ownership, index, piece)
+  }
+}
