@@ -3,7 +3,7 @@ import cli
 import io
 import system
 import ./dump { parse_dump }
-import ./report { Report, printable }
+import ./report { Report, printable, with_line_feed }
 
 // Prints what a screen reader would encounter in an indented dump of interface elements.
 // Reads standard input if FILE is - or is left out. Exits with 1 if a control is unnamed.
@@ -38,7 +38,7 @@ fn main() -> u8 {
   }
 
   report = Report(dump)
-  io.with_stdout(add => report.write(line => add("{line}\n"))) catch e {
+  io.with_stdout(add => report.write(line => add(with_line_feed(line)))) catch e {
     return complain(exit_output_lost, "the output is incomplete: {e}")
   }
 

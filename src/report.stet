@@ -82,11 +82,13 @@ pub fn Report.write<E>(self, print: fn(Str) fails E) fails E {
 
   @write_transcript(print)
   @write_sources(print)
-  print("\nUnnamed controls ({@unnamed.size})")
+  print("")
+  print("Unnamed controls ({@unnamed.size})")
   for index in @unnamed { print(@row(index, @dump.elements[index].title())) }
 
   if @warnings.is_empty() { return }
-  print("\nWarnings ({@warnings.size})")
+  print("")
+  print("Warnings ({@warnings.size})")
   for warning in @warnings { print(@row(warning.element, warning.message)) }
 }
 
@@ -97,8 +99,15 @@ pub fn Report.whole_text(self) -> Text {
   claim never panics
 
   var output = ""
-  @write(line => output.add("{line}\n"))
+  @write(line => output.add(with_line_feed(line)))
   output
+}
+
+// Every line of a report goes through this, so nothing in a dump can split one.
+pub fn with_line_feed(line: Str) -> Text {
+  proved require not line.has('\n')
+
+  "{line}\n"
 }
 
 // What the transcript has for one element.
@@ -195,7 +204,8 @@ fn Report.write_sources<E>(self, print: fn(Str) fails E) fails E {
 
   named = @reading_order.filter(index => @has_name_to_trace(index))
   prove named == expected
-  print("\nName sources ({named.size})")
+  print("")
+  print("Name sources ({named.size})")
   for index in named {
     prove @reading_order.has(index)
     proof pieces_have_labels(@dump, @tree.ownership, index)
