@@ -5,7 +5,20 @@
   own. So in a button, it says the button's words again, and the text in it is read with its line.
 - **What are the words of a text that has both its own and a labelledby?** We take its own, which are
   what a reference to it supplies. If a name around it has those, it's shown as read with that line,
-  and the name from its own reference appears only among the name sources.
+  and the name from its own reference appears only among the name sources. If the name around it has
+  the referenced words instead, they're said again on the text's line. The alternative, for this and
+  the wrapper, is to read a text with line N whenever all that it would say is in that line's name.
+- **Should nesting be limited?** We set no limit, so thousands of controls inside each other take
+  quadratic time and output, which strains rule 4. README.md has figures. The alternative is to
+  refuse a dump whose controls nest more than, say, 1,000 deep.
+- **Does an icon-font glyph or a control character name a control?** We say yes, so a button whose
+  only text is a private-use character isn't listed as unnamed, though a screen reader has no word
+  for it. The alternative is to count those as nothing to say, like zero-width characters.
+- **Should `labelledby=a, b` be refused?** We end the list at the space, so `b` becomes a state, and
+  `#b` the element's id. That usually gets a warning, but not if the id is also an attribute's name,
+  such as `description`. The alternative is to refuse an unquoted list that ends in a comma.
+- **Should a placeholder or a description be quoted, as a value is?** We print it bare, so
+  `placeholder="Name, required"` reads just like a required field whose placeholder is "Name".
 
 ## Rules that must always hold
 1. Every visible element is read exactly once, whatever the ownership links say.
@@ -25,7 +38,8 @@
 - A field, such as a textbox, a listbox or a slider, may be named by its children. It then gets a
   warning, since a browser wouldn't name it so.
 - Label references don't chain: a referenced element supplies its own label or its children's text,
-  and never what it refers to in turn.
+  and never what it refers to in turn. That gets a warning if the referenced element itself has a
+  labelledby, but not if only something inside it does.
 - Ownership links are followed in the order that they're written. One is ignored if its target is
   missing or already owned, if either end is hidden, or if it would put an element inside itself.
 - An owned element adds its text to its owner's name, and not to its written parent's.

@@ -8,7 +8,8 @@ where each name came from, and which controls have no name.
     echo 'button "Save" disabled' | tmp/axread
 
 It exits with 0 if every visible control has a name, 1 if one doesn't, 2 if the dump can't be read,
-and 3 if output was lost. This dump, examples/sign-in.txt:
+and 3 if output was lost. If its reader goes away, as `head` does, it stops quietly with 141. This
+dump, examples/sign-in.txt:
 
 ```
 dialog labelledby=title modal owns=help
@@ -56,7 +57,7 @@ Unnamed controls (1)
 
 A last section of warnings appears if a reference or a link had no effect, an id is repeated, a role
 or an attribute is unknown, or a field is named in a way that a browser wouldn't accept. Warnings
-don't change the exit code.
+don't change the exit code. A hidden element's role and references aren't checked.
 
 ## The dump
 A dump is UTF-8, with one element on each line, indented under its parent by spaces or tabs. Blank
@@ -103,28 +104,30 @@ Proved, for every dump that's been parsed:
   That element is within the source that's reported, or is supplied by a reference from within it.
 - **Unnamed controls.** The controls are exactly the 17 roles above. The unnamed list has exactly the
   visible controls that have no name, and never one that has a label, or visible text at any depth
-  inside it. Unless output is lost, the exit code is 0 if that list is empty, and 1 if it isn't.
-- **The transcript.** Each visible element has exactly one entry, in reading order, and nothing in a
-  dump can put a line feed in one. A text that's read with line N is inside that element, and is part
-  of the name that line N shows. A text that's part of a name shown around it, other than a
-  container's, is always read with the nearest such line. Every other entry has its element's name,
-  if there is one.
+  inside it.
+- **Exit codes.** Once the report has been written, the exit code is 0 if the unnamed list is empty,
+  and 1 if it isn't. It's 3 just if writing fails, and input that gets no report exits with 2.
+- **The transcript.** Each visible element has exactly one entry, in reading order. A text that's
+  read with line N is inside that element, and its own words are part of the name that line N shows.
+  A text whose own words are part of a name shown around it, other than a container's, is always read
+  with the nearest such line. Every other entry has its element's name, if there is one.
+- **Printed lines.** Nothing in a dump can put a line feed inside a line of the report.
 
 It's also proved that parsing, following links, working out names and writing the report always end,
-however the references circle. The names and the transcript are proved against the plain rules in
-src/naming_rules.stet and src/transcript_rules.stet.
+however the references circle, and never panic. The names and the transcript are proved against the
+plain rules in src/naming_rules.stet and src/transcript_rules.stet.
 
 The proofs stop at the text on either side. These are only tested:
-- Reading the input and its format: which lines are blank or comments, what a line says, and which
-  parent its indentation gives it.
+- Reading the input and its format: which dumps are refused, where a line ends, which lines are blank
+  or comments, what a line says, and which parent its indentation gives it.
 - The wording of the report: turning an entry, a source, a trace or the unnamed list into printed
   rows, with their line numbers, quotes and states, and the headings above them.
-- The warnings, the escaping of other control characters, and the exit codes 2 and 3.
+- The warnings, the escaping of other control characters, the command line, and the exit code 141.
 
 Whole reports, up to the warnings, are compared with a slow model on generated dumps. Their
 transcripts are also checked for a text that's repeated or lost. Every role is tried by name.
 
-It isn't proved that the command never panics, and most indexes are checked at run time. Nor is its
-speed proved. A dump of 600,000 elements takes a second or two, whatever its ownership links say.
-But each control spells out all that's inside it, so deeply nested controls take quadratic time.
-20,000 nested buttons that each hold a reference take 10 to 30 seconds.
+Time and memory aren't proved. A dump of 600,000 elements takes a second or two, even if its
+ownership links form one long circle. But each control spells out all that's inside it, so deeply
+nested controls take quadratic time. 20,000 nested buttons that each hold a reference take 10 to 30
+seconds, and 2,000 that each hold a word give a report of two million lines.

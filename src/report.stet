@@ -93,7 +93,7 @@ pub fn Report.write<E>(self, print: fn(Str) fails E) fails E {
 }
 
 // The whole report at once. The command's `print` waits for its reader, so it's here that writing a
-// report is proved to end.
+// report is proved to end, and not to panic.
 pub fn Report.whole_text(self) -> Text {
   claim terminates
   claim never panics
