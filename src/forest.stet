@@ -115,7 +115,6 @@ fn Forest.link(edit self, index: Size, parent: Size, ranks: ProofOnly<Ranks>) {
   @expose(parent)  // This one is only needed for the bound on time.
   @expose(index)
   proof tops_no_other(self, index)
-  prove is_forest(@parents, ranks)
   prove every other, node in @nodes {
     ranks.of[node.top] <= ranks.of[other] <= ranks.of[node.bottom]
   } by {
@@ -136,7 +135,6 @@ fn Forest.expose(edit self, index: Size) {
 
   @splay(index)
   while @nodes[index].up is some(up) {
-    invariant @parents == old @parents and @ranks == old @ranks
     invariant @splay_parent(index) is none
     decreases @ranks.of[@nodes[index].top]
 
@@ -157,7 +155,7 @@ fn Forest.splay(edit self, index: Size) {
   claim terminates
 
   while @splay_parent(index) is some(up) {
-    invariant @parents == old @parents and @ranks == old @ranks
+    // `expose` relies on this to join a path to the one that it hangs from.
     invariant @keeps_hanging(old self, index)
     decreases @room_around(index)
 
@@ -175,19 +173,14 @@ fn Forest.rotate_twice(edit self, index: Size, up: Size, outer: Size) {
   proved require index < @nodes.size, @splay_parent(index) == up, @splay_parent(up) == outer
   claim @has_lifted(old self, index)
 
-  spec before = self
   if (@nodes[outer].left == up) == (@nodes[up].left == index) {
     prove @nodes[outer].up != index
     prove @room_around(up) < @room_around(index)
     @rotate(up, outer)
-    prove @keeps_hanging(before, index)
-    prove @splay_parent(index) == up
     @rotate(index, up)
-    prove @has_lifted(before, index)
   } else {
     @rotate(index, up)
     @rotate(index, outer)
-    prove @has_lifted(before, index)
   }
 }
 

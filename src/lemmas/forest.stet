@@ -96,8 +96,6 @@ proof fn is_one_path(forest: Forest, ranks: Ranks, index: Size) {
 
   decreases forest.ranks.of[node.bottom] - forest.ranks.of[node.top]
 
-  prove fits_left(forest.nodes, forest.parents, index)
-    and fits_right(forest.nodes, forest.parents, index)
   if node.left is some(left) { is_one_path(forest, ranks, left) }
   if node.right is some(right) { is_one_path(forest, ranks, right) }
 }
