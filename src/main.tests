@@ -37,6 +37,13 @@ test "an unnamed control exits with 1, unless it's hidden" with scenarios {
   })
 }
 
+test "a button that has only an icon exits with 1" with scenarios {
+  with_tool(() => {
+    run = run_command("", input: "button #close\n  text \"\u{f00d}\"\n")
+    expect run.exit_code == 1 and run.stdout.ends_with("controls (1)\n  line 1  button #close\n")
+  })
+}
+
 test "warnings come last, and don't change the exit code" with scenarios {
   with_tool(() => {
     run = run_command("", input: "main owns=x")
