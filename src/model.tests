@@ -5,7 +5,7 @@ import ./helpers { printed }
 // With so few ids, references often clash, dangle and circle.
 type Id = a | b | c | d
 type Role = button | textbox | text | group
-type Label = absent | blank | words
+type Label = absent | blank | glyph | words
 type Small = Int where 0 <= it <= 3
 
 data Row {
@@ -33,8 +33,11 @@ fn written(rows: [Row]) -> Text {
   for at, row in rows {
     text.add("{"  ".repeat(depth(rows, at))}{row.role.name}")
     if row.id is some(id) { text.add(" #{id.name}") }
-    if row.label != :absent {
-      text.add(if row.label == :blank { ` " "` } else { " \"w{at + 1}\"" })
+    match row.label {
+      :absent => {}
+      :blank => text.add(` " "`)
+      :glyph => text.add(" \"\u{f00d} \u{7}\"")
+      :words => text.add(" \"w{at + 1}\"")
     }
 
     if row.hidden_if_3 == 3 { text.add(" hidden") }
