@@ -11,9 +11,6 @@
 - **Should nesting be limited?** We set no limit, so thousands of controls inside each other take
   quadratic time and output, which strains rule 4. README.md has figures. The alternative is to
   refuse a dump whose controls nest more than, say, 1,000 deep.
-- **Does an icon-font glyph or a control character name a control?** We say yes, so a button whose
-  only text is a private-use character isn't listed as unnamed, though a screen reader has no word
-  for it. The alternative is to count those as nothing to say, like zero-width characters.
 - **Should `labelledby=a, b` be refused?** We end the list at the space, so `b` becomes a state, and
   `#b` the element's id. That usually gets a warning, but not if the id is also an attribute's name,
   such as `description`. The alternative is to refuse an unquoted list that ends in a comma.
@@ -49,7 +46,7 @@
 - Besides controls, only text, headings, cells, headers and tooltips are named by their children.
 - An element may refer to itself, which supplies its own label or its children's text.
 - No element is heard twice in one name. The parts of a name are joined by single spaces.
-- Runs of spaces in a label become one. A label of only spaces or zero-width characters is no label.
+- Runs of spaces in a label become one.
 - Values, placeholders and descriptions never become part of a name.
 - A visible text is shown as `(text read with line N)` if it's part of the name of a control,
   heading, cell, header, tooltip or text around it, whether that name came from children or through

@@ -83,6 +83,9 @@ A name comes from the first of these that has any text: the referenced labels, t
 label, and its children. A referenced element supplies its own label or its children's text, even if
 it's hidden.
 
+A label of only spaces and zero-width, control or private-use characters, such as an icon font's
+glyphs, is no label. A label with any other character, even "×" or an emoji, is kept, glyphs and all.
+
 A text that's part of the name of a control, heading, cell, header, tooltip or text around it isn't
 read again, and is shown as `(text read with line N)`. A dialog, a group or another container is read
 through, even the text that labels it. NOTES.md has the finer rules.
@@ -119,13 +122,15 @@ plain rules in src/naming_rules.stet and src/transcript_rules.stet.
 
 The proofs stop at the text on either side. These are only tested:
 - Reading the input and its format: which dumps are refused, where a line ends, which lines are blank
-  or comments, what a line says, and which parent its indentation gives it.
+  or comments, what a line says, which labels have nothing to say, and which parent a line's
+  indentation gives it.
 - The wording of the report: turning an entry, a source, a trace or the unnamed list into printed
   rows, with their line numbers, quotes and states, and the headings above them.
 - The warnings, the escaping of other control characters, the command line, and the exit code 141.
 
 Whole reports, up to the warnings, are compared with a slow model on generated dumps. Their
-transcripts are also checked for a text that's repeated or lost. Every role is tried by name.
+transcripts are also checked for a text that's repeated or lost. Every role is tried by name, and
+every character as a label.
 
 Time and memory aren't proved. A dump of 600,000 elements takes a second or two, even if its
 ownership links form one long circle. But each control spells out all that's inside it, so deeply
