@@ -198,6 +198,114 @@ test "no text is read with a line that shows no name" {
     """)
 }
 
+test "a text doesn't repeat words that it gets from its children or a reference" {
+  dump = """
+    button
+      text
+        text "Save"
+        text "draft"
+    link
+      text labelledby=t
+    text #t "Help"
+    """
+
+  expect printed(dump) == """
+    Transcript (7)
+      line 1  "Save draft", button
+      line 2  (text read with line 1)
+      line 3  (text read with line 1)
+      line 4  (text read with line 1)
+      line 5  "Help", link
+      line 6  (text read with line 5)
+      line 7  "Help"
+
+    Name sources (4)
+      line 1  button: "Save draft" from children's text
+        - "Save" is text on line 3
+        - "draft" is text on line 4
+      line 2  text: "Save draft" from children's text
+        - "Save" is text on line 3
+        - "draft" is text on line 4
+      line 5  link: "Help" from children's text
+        - "Help" is text #t on line 7
+      line 6  text: "Help" from referenced label
+        - "Help" is text #t on line 7
+
+    Unnamed controls (0)
+
+    """
+}
+
+test "a text shows its whole name if any part is new, however that's spelled" {
+  dump = """
+    button labelledby=a
+      text
+        text #a "Delete"
+        text "for good"
+    button "Save"
+      text
+        text "Save"
+    """
+
+  expect printed(dump) == """
+    Transcript (7)
+      line 1  "Delete", button
+      line 2  "Delete for good"
+      line 3  (text read with line 2)
+      line 4  (text read with line 2)
+      line 5  "Save", button
+      line 6  "Save"
+      line 7  (text read with line 6)
+
+    Name sources (4)
+      line 1  button: "Delete" from referenced label
+        - "Delete" is text #a on line 3
+      line 2  text: "Delete for good" from children's text
+        - "Delete" is text #a on line 3
+        - "for good" is text on line 4
+      line 5  button: "Save" from own label
+      line 6  text: "Save" from children's text
+        - "Save" is text on line 7
+
+    Unnamed controls (0)
+
+    """
+}
+
+test "a text with its own words and a labelledby is judged by its name" {
+  dump = """
+    button labelledby=a
+      text #a "Open" labelledby=b
+    link
+      text "More" labelledby=b
+    text #b "Annual report" hidden
+    """
+
+  expect printed(dump) == """
+    Transcript (4)
+      line 1  "Open", button
+      line 2  "Annual report"
+      line 3  "Annual report", link
+      line 4  (text read with line 3)
+
+    Name sources (4)
+      line 1  button: "Open" from referenced label
+        - "Open" is text #a on line 2
+      line 2  text #a: "Annual report" from referenced label
+        - "Annual report" is hidden text #b on line 5
+      line 3  link: "Annual report" from children's text
+        - "Annual report" is hidden text #b on line 5
+      line 4  text: "Annual report" from referenced label
+        - "Annual report" is hidden text #b on line 5
+
+    Unnamed controls (0)
+
+    Warnings (1)
+      line 1  labelledby #a leads to another labelledby, which isn't followed
+
+    """
+}
+
 test "every section counts the blank lines and comments above an element" {
   dump = """
     // From a bug report
