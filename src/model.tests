@@ -121,11 +121,13 @@ fn Model.speakers_around(self, at: Int) -> List<Int> {
   })
 }
 
-// The nearest row around a text that shows a name with that text in it.
+// The nearest row around a named text that shows a name with every part of that text's in it.
 fn Model.read_with(self, at: Int) -> Int? {
-  if @rows[at].role != :text { return none }
+  (parts, _) = @name(at)
+  if @rows[at].role != :text or parts.is_empty() { return none }
   @speakers_around(at).last_where(around => {
-    @name(around).0.any(word => word.row == at) and @read_with(around) is none
+    (shown, _) = @name(around)
+    parts.all(part => shown.any(word => word.row == part.row)) and @read_with(around) is none
   })
 }
 
@@ -188,28 +190,33 @@ test "the report matches the model" (rows: List<Row>) {
   expect before_warnings == Model(rows).report()
 }
 
-// Each line of a report's transcript, as the row that it's about and what it says.
-fn transcript_of(report: Str) -> List<(Int, Text)> {
-  (transcript, _) = report.cut_text("\n\n")
-  transcript.lines()[1..].map(line => {
+// Each line of a report's section that's about a row, as that row and what the line says.
+fn entries_of(section_text: Str) -> List<(Int, Text)> {
+  section_text.lines().filter(line => line.starts_with("  line ")).map(line => {
     (number, rest) = line.trim_prefix("  line ").cut(' ')
     said = rest else panic("a line says something")
     ((number.to_int() else panic("a line has a number")) - 1, "{said.trim()}")
   })
 }
 
-fn has_words_of(said: Str, at: Int) -> Bool { said.replace(`"`, " ").contains(" w{at + 1} ") }
+fn name_in(said: Str) -> Set<Text> {
+  Set.of((said.split('"').get(1) else "").words().map(word => "{word}"))
+}
 
-// This goes by what the transcript says, and not by how names are worked out.
+// This goes by what the report says, and not by how names are worked out.
 fn expect_no_text_repeated_or_lost(rows: [Row]) {
   model = Model(rows)
-  lines = transcript_of(printed(written(rows)))
-  expect lines.map(line => line.0) == model.reading_order()
+  report = printed(written(rows))
+  sections = report.split_text("\n\n").map(each => entries_of(each))
+  expect sections[0].map(line => line.0) == model.reading_order()
 
-  said = Map.of_pairs(lines)
+  said = Map.of_pairs(sections[0])
+  sources = Map.of_pairs(sections[1])
   for at, line in said {
-    heard_in = model.speakers_around(at).last_where(around => has_words_of(said[around], at))
-    if rows[at].role == :text and heard_in is some(around) {
+    own_words = if rows[at].label == :words { "\"w{at + 1}\"" } else { "" }
+    name = name_in(sources.get(at) else own_words)
+    heard_in = model.speakers_around(at).last_where(around => name_in(said[around]).has_all(name))
+    if rows[at].role == :text and not name.is_empty() and heard_in is some(around) {
       expect line == "(text read with line {around + 1})"
     } else {
       expect not line.starts_with("(text read with")
