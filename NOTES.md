@@ -1,16 +1,9 @@
 # Notes
 
 ## Open questions about the spec
-- **Is a text that only wraps other text part of a name?** We say no, since it has no words of its
-  own. So in a button, it says the button's words again, and the text in it is read with its line.
-- **What are the words of a text that has both its own and a labelledby?** We take its own, which are
-  what a reference to it supplies. If a name around it has those, it's shown as read with that line,
-  and the name from its own reference appears only among the name sources. If the name around it has
-  the referenced words instead, they're said again on the text's line. The alternative, for this and
-  the wrapper, is to read a text with line N whenever all that it would say is in that line's name.
-- **Should nesting be limited?** We set no limit, so thousands of controls inside each other take
-  quadratic time and output, which strains rule 4. README.md has figures. The alternative is to
-  refuse a dump whose controls nest more than, say, 1,000 deep.
+- **Should a text's states keep it from being read with another line?** We go by its name alone, so
+  in a button, `text "Save" description="Saves a draft"` is read with the button's line, and its
+  description isn't printed. The alternative is to show a text in full if it has a state to say.
 - **Should `labelledby=a, b` be refused?** We end the list at the space, so `b` becomes a state, and
   `#b` the element's id. That usually gets a warning, but not if the id is also an attribute's name,
   such as `description`. The alternative is to refuse an unquoted list that ends in a comma.
@@ -23,10 +16,11 @@
    referenced label.
 3. A referenced label beats a control's own label, which beats its children's text.
 4. No dump makes the command hang, however its references circle.
-5. Every visible control with nothing to say is listed as unnamed, and nothing else is.
+5. A visible control whose labels and text have nothing to say is listed as unnamed, and nothing
+   else is.
 6. Each part of a name is traced to the line that it came from.
-7. A text that's shown as read with line N is inside that element, and its words are in the name
-   that line N shows.
+7. A text that's shown as read with line N is inside that element, and all that it would have said
+   is in the name that line N shows.
 8. Every visible element has exactly one line in the transcript.
 
 ## Other rules
@@ -48,15 +42,12 @@
 - No element is heard twice in one name. The parts of a name are joined by single spaces.
 - Runs of spaces in a label become one.
 - Values, placeholders and descriptions never become part of a name.
-- A visible text is shown as `(text read with line N)` if it's part of the name of a control,
-  heading, cell, header, tooltip or text around it, whether that name came from children or through
-  a reference. N is the nearest such element's line, and "around" is judged after ownership links
-  are followed. Any other text is read in full.
+- A text can be read with a line wherever that line's name came from. What's around it is judged
+  after ownership links are followed.
 - A dialog, group or other container is read through, so a text inside it that labels it is still
   read in full. An image or an unknown role counts as a container.
 - A text that's shown as read with another line shows no name, so nothing is read with it in turn.
-- A text with no words of its own is never shown as read with another line. It shows the name that
-  it gets from its references or its children.
+- A text that has both its own words and a labelledby is judged by its name, like any other.
 - An element with nothing to say is shown as `(silent …)`.
 - Plain text isn't listed as its own name's source.
 - A state that's false is silent, apart from checked, pressed, selected and expanded. References

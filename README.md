@@ -86,9 +86,11 @@ it's hidden.
 A label of only spaces and zero-width, control or private-use characters, such as an icon font's
 glyphs, is no label. A label with any other character, even "×" or an emoji, is kept, glyphs and all.
 
-A text that's part of the name of a control, heading, cell, header, tooltip or text around it isn't
-read again, and is shown as `(text read with line N)`. A dialog, a group or another container is read
-through, even the text that labels it. NOTES.md has the finer rules.
+A text isn't read again if every part of its name is in the name shown by one control, heading, cell,
+header, tooltip or text around it. It's shown as `(text read with line N)`, for the nearest of those.
+Parts are compared by the line that they come from, and not by their spelling. Any other text shows
+its whole name, or is silent if it has none. A dialog, a group or another container is read through,
+even the text that labels it. NOTES.md has the finer rules.
 
 ## What's proved, and what's tested
 Proved, for every dump that's been parsed:
@@ -111,9 +113,9 @@ Proved, for every dump that's been parsed:
 - **Exit codes.** Once the report has been written, the exit code is 0 if the unnamed list is empty,
   and 1 if it isn't. It's 3 just if writing fails, and input that gets no report exits with 2.
 - **The transcript.** Each visible element has exactly one entry, in reading order. A text that's
-  read with line N is inside that element, and its own words are part of the name that line N shows.
-  A text whose own words are part of a name shown around it, other than a container's, is always read
-  with the nearest such line. Every other entry has its element's name, if there is one.
+  read with line N is inside that element, and every part of its name is in the name that line N
+  shows. A text whose whole name is in one that's shown around it, other than a container's, is
+  always read with the nearest such line. Every other entry has its element's name, if there is one.
 - **Printed lines.** Nothing in a dump can put a line feed inside a line of the report.
 
 It's also proved that parsing, following links, working out names and writing the report always end,
@@ -133,6 +135,10 @@ transcripts are also checked for a text that's repeated or lost. Every role is t
 every character as a label.
 
 Time and memory aren't proved. A dump of 600,000 elements takes a second or two, even if its
-ownership links form one long circle. But each control spells out all that's inside it, so deeply
-nested controls take quadratic time. 20,000 nested buttons that each hold a reference take 10 to 30
-seconds, and 2,000 that each hold a word give a report of two million lines.
+ownership links form one long circle. Nesting has no limit, but each control spells out all that's
+inside it, so deeply nested controls take quadratic time:
+- 20,000 nested buttons that each hold a reference take about 30 seconds.
+- 2,000 that each hold a word give a report of two million lines. The names around a text are kept
+  in memory, so 6,000 take 10 seconds and 200 MB.
+- 20,000 that are named by two labels in turn, and each hold a text that's named by both, take about
+  6 seconds, since each text is compared with half of the buttons around it.

@@ -1,16 +1,21 @@
 // All that the command prints about a dump.
+part lemmas/report
+
 import ./dump { Dump }
 import ./names { Name, Names, is_name_of, source_is_right, text_of }
 import ./naming_rules {
-  is_spoken_name, is_traced, nothing_shows_in_unnamed, pieces_have_labels, shows_label_in,
-  source_of, spoken,
+  is_spoken_name, is_traced, nothing_shows_in_unnamed, pieces_have_labels, pieces_of,
+  shows_label_in, source_of, spoken, words,
 }
 import ./ownership { Ownership }
 import ./phrases { Piece, mentions }
-import ./roles { is_control_role, kind_of }
+import ./roles { is_container_role, is_control_role, kind_of }
+import ./speakers { Speakers }
 import ./speech { announce, quoted }
-import ./transcript_rules { last_speaker, read_with }
-import ./tree { Tree, visits_each_visible_once }
+import ./transcript_rules {
+  finds_last_speaker, last_speaker, no_text_is_lost, read_with, speaks_for,
+}
+import ./tree { Tree, later_is_nearer, visits_each_visible_once }
 import ./warnings { Warning, find_warnings }
 
 pub type Report {
@@ -111,7 +116,7 @@ pub fn with_line_feed(line: Str) -> Text {
 }
 
 // What the transcript has for one element.
-type Entry = announced(name: Str?) | read_with_line(Int)
+type Entry = announced(name: Text?) | read_with_line(Int)
 
 fn Report.write_transcript<E>(self, print: fn(Str) fails E) fails E {
   // Each visible element has exactly one entry, in reading order, and it's the right one.
@@ -124,41 +129,48 @@ fn Report.write_transcript<E>(self, print: fn(Str) fails E) fails E {
 
   print("Transcript ({@reading_order.size})")
 
-  // A screen reader doesn't repeat text that it has just said as the name of an element around it.
-  // Elements are read from the outside in, so the nearest one is the last to set a text's line.
-  var read_with_line = Map<Size, Int>()
+  var speakers = Speakers(@dump.elements.size)
   for at, index in @reading_order {
     invariant Report.write_entry.calls.size == at
-    invariant every inner: Size { read_with_line.get(inner) == @speakers_line(at, inner) }
+    invariant @has_speakers_before(at, speakers)
 
-    element = @dump.elements[index]
-    if element.role == "text" and read_with_line.get(index) is some(line) {
-      @write_entry(index, :read_with_line(line), print)
-      continue
-    }
-
-    proof pieces_have_labels(@dump, @tree.ownership, index)
-    name = @names.name(@dump, index)
-    prove is_name_of(name, @dump, @tree.ownership, index)
-    @write_entry(index, :announced(name?.text), print)
-
-    // A container is read through, even where its label is inside it.
-    if name is some(heard) and kind_of(element.role).is_named_by_children {
-      for done, piece in heard.pieces {
-        invariant every inner: Size {
-          read_with_line.get(inner)
-            == if mentions(heard.pieces[..done], inner)
-                and @tree.ownership.is_inside(inner, index) {
-                  some(element.line)
-                } else {
-                  @speakers_line(at, inner)
-                }
-        }
-
-        if @tree.is_inside(piece.element, index) { read_with_line[piece.element] = element.line }
-      }
-    }
+    @write_entry(index, @next_entry(at, edit speakers), print)
   }
+}
+
+// A screen reader doesn't repeat text that it has just said in the name of an element around it.
+fn Report.next_entry(self, at: Size, edit speakers: Speakers) -> Entry {
+  proved require at < @reading_order.size, @has_speakers_before(at, speakers)
+  claim @is_right_entry(at, result)
+  claim @has_speakers_before(at + 1, speakers)
+
+  index = @reading_order[at]
+  role = @dump.elements[index].role
+  proof pieces_have_labels(@dump, @tree.ownership, index)
+  proof closed_lines_stay_closed(@tree, @reading_order, at)
+  proof no_text_is_lost(@dump, @tree.ownership, @reading_order, at)
+  name = @names.name(@dump, index) else return :announced(none)
+  prove is_name_of(name, @dump, @tree.ownership, index)
+
+  // A container is read through, even where its label is inside it.
+  if not kind_of(role).is_named_by_children { return :announced(name.text) }
+
+  // Elements are read from the outside in, so the last line around a text is the nearest.
+  speakers.drop_closed(name.pieces, other => @is_around(other, at))
+  proof speakers_are_right(self, at, speakers)
+  if role == "text"
+      and speakers.last_with_all(name.pieces, other => @is_around(other, at)) is some(around) {
+    return :read_with_line(@dump.elements[@reading_order[around]].line)
+  }
+
+  speakers.add(at, name.pieces)
+  :announced(name.text)
+}
+
+fn Report.is_around(self, outer: Size, inner: Size) -> Bool {
+  require outer < @reading_order.size, inner < @reading_order.size
+
+  @tree.is_inside(@reading_order[inner], @reading_order[outer])
 }
 
 spec fn Report.is_right_entry(self, at: Size, entry: Entry) -> Bool {
@@ -176,12 +188,6 @@ spec fn Report.line_at(self, at: Size) -> Int {
   require at < @reading_order.size
 
   @dump.elements[@reading_order[at]].line
-}
-
-spec fn Report.speakers_line(self, count: Size, inner: Size) -> Int? {
-  require count <= @reading_order.size
-
-  @line_at(try last_speaker(@dump, @tree.ownership, @reading_order, count, inner))
 }
 
 fn Report.write_entry<E>(self, index: Size, entry: Entry, print: fn(Str) fails E) fails E {

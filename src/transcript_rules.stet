@@ -81,7 +81,7 @@ pub proof fn no_text_is_repeated(dump: Dump, tree: Tree, order: [Size], at: Size
   finds_last_speaker(dump, tree.ownership, order, at, order[at])
 }
 
-proof fn finds_last_speaker(
+pub proof fn finds_last_speaker(
   dump: Dump,
   ownership: Ownership,
   order: [Size],

@@ -70,3 +70,25 @@ check deep_label 200000 0 'n = 100000
 # Spelling a name walks all the references inside its control, so nesting multiplies the work.
 check nested_references 6000 1 'print "text #t \"Go\"\nbutton #b0"
   for (i = 1; i < 3000; i++) print "button #b" i " owns=b" (i - 1) "\n  img labelledby=t"'
+
+# Takes the number of texts that the last report must show as read with another line.
+check_folded() {
+  found=$(grep -c '(text read with line' out || true)
+  if [ "$found" != "$1" ]; then echo "$found texts are read with a line, and not $1"; exit 1; fi
+}
+
+# A text mustn't cost a step for each element around it, or for each earlier one with its words.
+check deep_wrappers 200001 0 'n = 200000
+  print "text #t0 \"Go\""
+  for (i = 1; i < n; i++) print "text #t" i " owns=t" (i - 1)
+  print "button owns=t" (n - 1)'
+check_folded 200000
+
+check only_the_outermost_has_both_parts 400001 0 'n = 200000
+  print "text #a \"A\" hidden\ntext #z \"Z\" hidden\nlink labelledby=a,z owns=b0"
+  for (i = 0; i < n; i++) print "button #b" i " labelledby=a owns=b" (i + 1) "\n  text labelledby=a,z"'
+check_folded 200000
+
+check many_with_one_name 400000 0 'print "text #a \"A\" hidden"
+  for (i = 0; i < 200000; i++) print "button labelledby=a\ntext labelledby=a"'
+check_folded 0

@@ -1,0 +1,66 @@
+// Why looking a text's parts up in `Speakers` finds the line that the rules read it with.
+part of report
+
+// Whether this line shows a name that has this part, and isn't a container's.
+spec fn Report.shows_part(self, at: Size, part: Size) -> Bool {
+  at < @reading_order.size
+    and read_with(@dump, @tree.ownership, @reading_order, at) is none
+    and not is_container_role(@dump.elements[@reading_order[at]].role)
+    and source_of(@dump, @tree.ownership, @reading_order[at]) is not none
+    and mentions(pieces_of(@dump, @tree.ownership, @reading_order[at]), part)
+}
+
+// Whether `speakers` has only what earlier lines show, and all that the ones around this line do.
+spec fn Report.has_speakers_before(self, at: Size, speakers: Speakers) -> Bool {
+  require at <= @reading_order.size
+
+  speakers.by_part.size == @dump.elements.size and every other: Size, part: Size {
+    if other < at and @shows_part(other, part) {
+      speakers.has(other, part)
+        or at == @reading_order.size
+        or not @tree.ownership.is_inside(@reading_order[at], @reading_order[other])
+    } else {
+      not speakers.has(other, part)
+    }
+  }
+}
+
+// Once the transcript has left an element, it never goes back inside it.
+proof fn closed_lines_stay_closed(tree: Tree, order: [Size], at: Size) {
+  require tree.is_in_order(order), at < order.size
+  claim every other in 0..at {
+    if at + 1 < order.size and tree.ownership.is_inside(order[at + 1], order[other]) {
+      tree.ownership.is_inside(order[at], order[other])
+    }
+  } by {
+    later_is_nearer(tree, order[at + 1], order[other])
+  }
+}
+
+proof fn speakers_are_right(report: Report, at: Size, speakers: Speakers) {
+  require at < report.reading_order.size, report.has_speakers_before(at, speakers)
+
+  spec dump = report.dump
+  spec ownership = report.tree.ownership
+  spec order = report.reading_order
+  spec pieces = pieces_of(dump, ownership, order[at])
+
+  require source_of(dump, ownership, order[at]) is not none
+
+  spec found = last_speaker(dump, ownership, order, at, order[at])
+  claim if found is some(line) {
+    speakers.has_all(line, pieces) and ownership.is_inside(order[at], order[line])
+  }
+
+  claim every line in 0..order.size {
+    if speakers.has_all(line, pieces) and ownership.is_inside(order[at], order[line]) {
+      found is some(last) and line <= last
+    }
+  }
+
+  finds_last_speaker(dump, ownership, order, at, order[at])
+  prove mentions(pieces, words(dump, ownership, order[at])[0].element)
+  prove every other in 0..order.size {
+    if speakers.has_all(other, pieces) { speakers.has(other, pieces[0].element) }
+  }
+}
