@@ -95,3 +95,19 @@ test "a dump whose lines end in a lone CR doesn't pass as having no unnamed cont
     expect run_command("", input: "button\rtext \"Go\"\r") == refusal
   })
 }
+
+test "a space after a comma doesn't drop an id from a list" with scenarios {
+  with_tool(() => {
+    dump = """
+      text #name "Name"
+      textbox labelledby=name, description
+      text #description "as on passport"
+      """
+
+    message = "a list of ids can't end in a comma"
+    expect run_command("", input: dump)
+      == CommandResult { exit_code: 2, stderr: "axread: line 2: {message}\n" }
+    expect run_command("", input: "button #a \"Go\"\nmain\n  group hidden aria-owns=a,\n")
+      == CommandResult { exit_code: 2, stderr: "axread: line 3: {message}\n" }
+  })
+}
