@@ -24,6 +24,38 @@ test "ARIA's own spelling means the same" {
     == parsed(`button #Go "Go" labeledby=a,b`)
 }
 
+fn ids_in(text: Str) -> List<Text> {
+  element = parsed(text)
+  element.labelled_by + element.owns
+}
+
+test "a list with a comma in it keeps all of its ids, or is refused" {
+  key = each("labelledby", "labeledby", "ARIA-LabelledBy", "owns", "aria-owns")
+  for comma in [",", ",,", ", ", " ,", " , ", ",, ", ",\t", ",\u{a0}"] {
+    for last in ["b", "#b", "description", "hidden"] {
+      ids: List<Text> = ["a", last.trim_prefix("#")]
+      expect ids_in("group {key}=\"a{comma}{last}\"") == ids
+      if comma is "," | ",," {
+        expect ids_in("group {key}=a{comma}{last}") == ids
+      } else {
+        expect ids_in("group {key}=a{comma}{last}") fails SyntaxError { .. }
+      }
+    }
+  }
+}
+
+test "just an unquoted list of ids is refused for ending in a comma, whatever follows it" {
+  list = each(",", "a,", "a,#b,")
+  for rest in ["", " ", " // why", ` "Label"`, " level=2"] {
+    for key in ["labelledby", "owns"] {
+      expect problem("group {key}={list}{rest}") == "a list of ids can't end in a comma"
+      expect problem("group {key}=\"{list}\"{rest}") == "no problem"
+    }
+
+    expect problem("group #x, value={list} describedby={list}{rest}") == "no problem"
+  }
+}
+
 test "a label is unescaped, and its spaces are collapsed" {
   expect parsed(`text " say \"hé\"\n\t// \\ "`).label == `say "hé" // \`
 }
