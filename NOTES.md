@@ -4,9 +4,6 @@
 - **Should a text's states keep it from being read with another line?** We go by its name alone, so
   in a button, `text "Save" description="Saves a draft"` is read with the button's line, and its
   description isn't printed. The alternative is to show a text in full if it has a state to say.
-- **Should `labelledby=a, b` be refused?** We end the list at the space, so `b` becomes a state, and
-  `#b` the element's id. That usually gets a warning, but not if the id is also an attribute's name,
-  such as `description`. The alternative is to refuse an unquoted list that ends in a comma.
 - **Should a placeholder or a description be quoted, as a value is?** We print it bare, so
   `placeholder="Name, required"` reads just like a required field whose placeholder is "Name".
 

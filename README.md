@@ -74,7 +74,8 @@ role, or `text` for plain text, and then any of these:
 | `disabled`, `checked=false`, `level=2`, `value="x"` | States, which are read after the role |
 
 Roles and attributes can be in either case, and an attribute can start with `aria-`. Ids have to
-match exactly.
+match exactly. An unquoted labelledby or owns list can't end in a comma, so a dump with
+`labelledby=a, b` is refused.
 
 The controls are button, checkbox, combobox, link, listbox, menuitem, menuitemcheckbox,
 menuitemradio, option, radio, searchbox, slider, spinbutton, switch, tab, textbox and treeitem.

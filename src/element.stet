@@ -72,7 +72,18 @@ fn parse_attribute(edit input: scan.Scanner, line: Int) -> (Text, Text) {
     fail SyntaxError { line, message: "expected an attribute, but found {next_word(input)}" }
   }
 
-  if input.eat("=") { return (key, parse_value(edit input, line)) }
+  if input.eat("=") {
+    is_quoted = input.peek() == '"'
+    value = parse_value(edit input, line)
+
+    // A space ends an unquoted list, so the id after `a, ` would pass for a state.
+    if key is "labelledby" | "owns" and not is_quoted and value.ends_with(",") {
+      fail SyntaxError { line, message: "a list of ids can't end in a comma" }
+    }
+
+    return (key, value)
+  }
+
   if key is "id" | "label" | "labelledby" | "owns" {
     fail SyntaxError { line, message: "{key} needs a value, as in {key}=x" }
   }
