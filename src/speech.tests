@@ -33,19 +33,19 @@ test "the ids in other references are never said" {
 }
 
 test "a slider's or a field's words aren't taken for a state that's on or off" {
-  expect said(`slider "Blend" valuetext="Mixed"`) == `"Blend", slider, valuetext Mixed`
-  expect said(`textbox "Answer" placeholder="False"`) == `"Answer", textbox, placeholder False`
-  expect said(`radio "A" description="True"`) == `"A", radio, description True`
+  expect said(`slider "Blend" valuetext="Mixed"`) == `"Blend", slider, valuetext "Mixed"`
+  expect said(`textbox "Answer" placeholder="False"`) == `"Answer", textbox, placeholder "False"`
+  expect said(`radio "A" description="True"`) == `"A", radio, description "True"`
 }
 
 // These are all the properties that ARIA gives the type "string", and `value`.
-test "an attribute that holds words says them in the same way, whatever they are" {
-  keys = """
-    braillelabel brailleroledescription colindextext description keyshortcuts placeholder
-    roledescription rowindextext value valuetext
-    """
+const keys_with_words = """
+  braillelabel brailleroledescription colindextext description keyshortcuts placeholder
+  roledescription rowindextext value valuetext
+  """
 
-  for key in keys.words() {
+test "an attribute that holds words says them in the same way, whatever they are" {
+  for key in keys_with_words.words() {
     ordinary = said("slider {key}=Warm")
     expect ordinary.contains("Warm")
     for token in "True False Mixed Undefined None On Off Yes No 0 1".words() {
@@ -53,5 +53,23 @@ test "an attribute that holds words says them in the same way, whatever they are
         expect said("slider {key}={word}") == ordinary.replace("Warm", word)
       }
     }
+  }
+}
+
+table Fragment | text: Str {
+  word         | "Name"
+  state        | ", required"
+  quote        | `"`
+  backslash    | `\`
+}
+
+test "an attribute's words read back whole from its quotes" (fragments: List<Fragment>) {
+  value = fragments.map(fragment => fragment.text).join("")
+  for key in keys_with_words.words() {
+    element = Element { line: 1, role: "group", states: [State { key, value }] }
+    spoken = announce(element, none)
+    shown = spoken.trim_prefix("group, {key} ")
+    expect shown.starts_with(`"`)
+    expect parse_element("group {key}={shown}", 1) == element
   }
 }
