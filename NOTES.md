@@ -4,8 +4,8 @@
 - **Should a text's states keep it from being read with another line?** We go by its name alone, so
   in a button, `text "Save" description="Saves a draft"` is read with the button's line, and its
   description isn't printed. The alternative is to show a text in full if it has a state to say.
-- **Should a placeholder or a description be quoted, as a value is?** We print it bare, so
-  `placeholder="Name, required"` reads just like a required field whose placeholder is "Name".
+- **Should any other state be quoted if it has a comma?** We print it bare, so `level="2, required"`
+  reads like two states.
 
 ## Rules that must always hold
 1. Every visible element is read exactly once, whatever the ownership links say.
@@ -49,8 +49,9 @@
 - Plain text isn't listed as its own name's source.
 - A state that's false is silent, apart from checked, pressed, selected and expanded. References
   other than labelledby and owns, such as describedby, are accepted and have no effect.
-- An attribute that holds words, such as a placeholder, a description or a valuetext, is read as it's
-  written, even if it's "true", "false" or "mixed".
+- An attribute that holds words is read as it's written, quoted and escaped, even if it's empty,
+  "true", "false" or "mixed". Those are value, placeholder, description, valuetext, roledescription,
+  keyshortcuts, braillelabel, brailleroledescription, colindextext and rowindextext.
 - A syntax error, an attribute that's given twice or indentation that doesn't line up refuses the
   whole dump, with the line's number. An empty dump gives an empty report.
 - Lines end with LF or CR LF. Any other line break, such as a lone CR or U+2028, refuses the dump if

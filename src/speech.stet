@@ -18,8 +18,7 @@ pub fn announce(element: Element, name: Str?) -> Text {
 pub fn quoted(text: Str) -> Text { `"` + text.replace(`\`, `\\`).replace(`"`, `\"`) + `"` }
 
 fn spoken_state(state: State) -> Text? {
-  if state.key == "value" { return "value {quoted(state.value)}" }
-  if holds_words(state.key) { return "{state.key} {state.value}" }
+  if holds_words(state.key) { return "{state.key} {quoted(state.value)}" }
   if is_other_reference(state.key) { return none }
 
   match state.value.lower_ascii() {
@@ -37,7 +36,7 @@ fn spoken_state(state: State) -> Text? {
 // These hold a page's own words, so "False" or "Mixed" is something to say and not a setting.
 fn holds_words(key: Str) -> Bool {
   key is "braillelabel" | "brailleroledescription" | "colindextext" | "description" | "keyshortcuts"
-    or key is "placeholder" | "roledescription" | "rowindextext" | "valuetext"
+    or key is "placeholder" | "roledescription" | "rowindextext" | "value" | "valuetext"
 }
 
 // These hold ids, which nobody hears, and they change neither a name nor the reading order.
