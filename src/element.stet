@@ -9,7 +9,7 @@ pub data Element {
   line: Int,
   role: Text,
   id: Text? = none,
-  label: Text? = none,  // A label with nothing to say counts as none.
+  label: Text? = none,  // Its label, or else its alt. One with nothing to say counts as none.
   labelled_by: List<Text> = [],
   owns: List<Text> = [],
   is_marked_hidden: Bool = false,
@@ -84,7 +84,7 @@ fn parse_attribute(edit input: scan.Scanner, line: Int) -> (Text, Text) {
     return (key, value)
   }
 
-  if key is "id" | "label" | "labelledby" | "owns" {
+  if key is "alt" | "id" | "label" | "labelledby" | "owns" {
     fail SyntaxError { line, message: "{key} needs a value, as in {key}=x" }
   }
 
@@ -135,7 +135,8 @@ fn Element.set(edit self, key: Str, value: Str) {
       [id] = split_ids(value) else fail SyntaxError { line: @line, message: "expected one id" }
       @id = id
     }
-    "label" => @label = if is_silent(value) { none } else { unicode.words(value).join(" ") }
+    "label" => if tidied(value) is some(label) { @label = label }
+    "alt" => if @label is none { @label = tidied(value) }
     "labelledby" => @labelled_by = split_ids(value)
     "owns" => @owns = split_ids(value)
     "hidden" => @is_marked_hidden = match value.lower_ascii() {
@@ -155,6 +156,11 @@ fn split_ids(list: Str) -> List<Text> {
   }
 
   ids
+}
+
+// These words as a name has them, or none if they have nothing to say.
+fn tidied(text: Str) -> Text? {
+  if is_silent(text) { none } else { unicode.words(text).join(" ") }
 }
 
 // A screen reader has no word for any of these, so a label of them alone is as good as none.

@@ -64,6 +64,18 @@ test "a label with nothing to say is no label" {
   expect parsed("button \"{each("", "  ", "\u{a0}", "\u{200b} ")}\"").label is none
 }
 
+test "alt is the label of an element that has no other, and is never a state" {
+  expect parsed(`img alt=" Our   logo "`) == parsed(`img "Our logo"`)
+  expect parsed(each(`img "Own" alt=Alt`, `img alt=Alt "Own"`)) == parsed(`img "Own"`)
+  expect parsed(each(`img " " alt=Alt`, `img alt=Alt " "`)) == parsed(`img "Alt"`)
+  expect parsed("img alt=\"{each("", " \u{f00d}")}\"") == parsed("img")
+}
+
+test "an attribute that can name an element needs a value" {
+  key = each("alt", "label", "labelledby")
+  expect problem("img {key} hidden") == "{key} needs a value, as in {key}=x"
+}
+
 // This goes by Unicode's own categories, and not by the code's ranges.
 test "just spaces and zero-width, control and private-use characters have nothing to say" {
   for code in 0..=0x10ffff {
