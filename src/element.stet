@@ -17,7 +17,7 @@ pub data Element {
 }
 
 // How a report refers to the element, as in `button #save`.
-pub fn Element.title(self) -> Text {
+pub fn Element.role_and_id(self) -> Text {
   if @id is some(id) { "{@role} #{id}" } else { @role }
 }
 

@@ -89,7 +89,7 @@ pub fn Report.write<E>(self, print: fn(Str) fails E) fails E {
   @write_sources(print)
   print("")
   print("Unnamed controls ({@unnamed.size})")
-  for index in @unnamed { print(@row(index, @dump.elements[index].title())) }
+  for index in @unnamed { print(@row(index, @dump.elements[index].role_and_id())) }
 
   if @warnings.is_empty() { return }
   print("")
@@ -225,7 +225,7 @@ fn Report.write_source<E>(self, index: Size, name: Name, print: fn(Str) fails E)
   claim before Report.describe(_, piece) { name.pieces.get(Report.describe.calls.size) == piece }
   claim if succeeds and name.source != :own_label { Report.describe.calls.size == name.pieces.size }
 
-  title = @dump.elements[index].title()
+  title = @dump.elements[index].role_and_id()
   print(@row(index, "{title}: {quoted(name.text)} from {name.source.description}"))
   if name.source == :own_label { return }
   for piece in name.pieces { print("    {printable(@describe(piece))}") }
@@ -252,7 +252,7 @@ fn Report.describe(self, piece: Piece) -> Text {
 
 fn Report.locate(self, index: Size) -> Text {
   element = @dump.elements[index]
-  "{if @dump.is_hidden[index] { "hidden " } else { "" }}{element.title()} on line {element.line}"
+  "{if @dump.is_hidden[index] { "hidden " } else { "" }}{element.role_and_id()} on line {element.line}"
 }
 
 // Puts an element's line number before some text about it.
