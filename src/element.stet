@@ -9,7 +9,11 @@ pub data Element {
   line: Int,
   role: Text,
   id: Text? = none,
-  label: Text? = none,  // Its label, or else its alt. One with nothing to say counts as none.
+  // These three are as a name would have them, so one with nothing to say counts as none. A title
+  // and a placeholder are also among the states, as they're written.
+  label: Text? = none,  // Its label, or else its alt.
+  title: Text? = none,
+  placeholder: Text? = none,
   labelled_by: List<Text> = [],
   owns: List<Text> = [],
   is_marked_hidden: Bool = false,
@@ -84,7 +88,7 @@ fn parse_attribute(edit input: scan.Scanner, line: Int) -> (Text, Text) {
     return (key, value)
   }
 
-  if key is "alt" | "id" | "label" | "labelledby" | "owns" {
+  if key is "alt" | "id" | "label" | "labelledby" | "owns" | "placeholder" | "title" {
     fail SyntaxError { line, message: "{key} needs a value, as in {key}=x" }
   }
 
@@ -144,7 +148,11 @@ fn Element.set(edit self, key: Str, value: Str) {
       "false" => false
       else => fail SyntaxError { line: @line, message: "hidden must be true or false" }
     }
-    else => @states.push(State { key, value })
+    else => {
+      if key == "title" { @title = tidied(value) }
+      if key == "placeholder" { @placeholder = tidied(value) }
+      @states.push(State { key, value })
+    }
   }
 }
 

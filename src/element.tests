@@ -72,7 +72,7 @@ test "alt is the label of an element that has no other, and is never a state" {
 }
 
 test "an attribute that can name an element needs a value" {
-  key = each("alt", "label", "labelledby")
+  key = each("alt", "label", "labelledby", "placeholder", "title")
   expect problem("img {key} hidden") == "{key} needs a value, as in {key}=x"
 }
 

@@ -16,6 +16,9 @@ data Row {
   labelled_by: (Id?, Id?),
   owns: (Id?, Id?),
   hidden_if_3: Small,
+  alt: Label = :absent,
+  title: Label = :absent,
+  placeholder: Label = :absent,
 }
 
 fn listed(pair: (Id?, Id?)) -> List<Id> { [pair.0, pair.1].filter_map(id => id) }
@@ -27,19 +30,36 @@ fn depth(rows: [Row], at: Int) -> Int {
   if at == 0 { 0 } else { min(rows[at].depth, depth(rows, at - 1) + 1) }
 }
 
-// Each label is the number of its line, so a name shows where each of its words came from.
+// Each word is a letter for its attribute and the number of its line, so a name shows where each of
+// its words came from.
+fn value_of(label: Label, letter: Str, at: Int) -> Text? {
+  match label {
+    :absent => none
+    :blank => " "
+    :glyph => "\u{f00d} \u{7}"
+    :words => "{letter}{at + 1}"
+  }
+}
+
+fn states_of(row: Row, at: Int) -> List<(Text, Text)> {
+  var states = List<(Text, Text)>()
+  if value_of(row.title, "t", at) is some(value) { states.push(("title", value)) }
+  if value_of(row.placeholder, "p", at) is some(value) { states.push(("placeholder", value)) }
+  states
+}
+
+fn own_label(row: Row, at: Int) -> Text? {
+  if row.label == :words { "w{at + 1}" } else if row.alt == :words { "a{at + 1}" } else { none }
+}
+
 fn written(rows: [Row]) -> Text {
   var text = ""
   for at, row in rows {
     text.add("{"  ".repeat(depth(rows, at))}{row.role.name}")
     if row.id is some(id) { text.add(" #{id.name}") }
-    match row.label {
-      :absent => {}
-      :blank => text.add(` " "`)
-      :glyph => text.add(" \"\u{f00d} \u{7}\"")
-      :words => text.add(" \"w{at + 1}\"")
-    }
-
+    if value_of(row.alt, "a", at) is some(value) { text.add(" alt=\"{value}\"") }
+    if value_of(row.label, "w", at) is some(value) { text.add(" \"{value}\"") }
+    for (key, value) in states_of(row, at) { text.add(" {key}=\"{value}\"") }
     if row.hidden_if_3 == 3 { text.add(" hidden") }
     text.add(" labelledby=\"{joined(row.labelled_by)}\" owns=\"{joined(row.owns)}\"\n")
   }
@@ -81,24 +101,49 @@ fn Model.subtree(self, at: Int) -> List<Int> {
   [at] + @children[at].flat_map(child => @subtree(child))
 }
 
-// The rows whose labels make up the text of a referenced row.
-fn Model.label_text(self, at: Int, with_hidden: Bool) -> List<Int> {
-  if @is_hidden[at] and not with_hidden { return [] }
-  if @rows[at].label == :words { return [at] }
-  @children[at].flat_map(child => @label_text(child, with_hidden))
+data Word { row: Int, text: Text, reference: Int? = none }
+
+fn word_of(label: Label, letter: Str, at: Int) -> List<Word> {
+  if label == :words { [Word { row: at, text: "{letter}{at + 1}" }] } else { [] }
 }
 
-data Word { row: Int, reference: Int? }
+// The text of a referenced row.
+fn Model.label_text(self, at: Int, with_hidden: Bool) -> List<Word> {
+  if @is_hidden[at] and not with_hidden { return [] }
+  if own_label(@rows[at], at) is some(text) { return [Word { row: at, text }] }
+  inside = @children[at].flat_map(child => @label_text(child, with_hidden))
+  if inside.is_empty() { word_of(@rows[at].title, "t", at) } else { inside }
+}
+
+fn Model.children_text(self, at: Int) -> List<Word> {
+  @children[at].filter(child => not @is_hidden[child]).flat_map(child => @added_by(child))
+}
+
+fn Model.added_by(self, child: Int) -> List<Word> {
+  (name, source) = @name(child)
+  if @rows[child].role != :group or source is not "title" | "nothing" { return name }
+  inside = @children_text(child)
+  if inside.is_empty() { name } else { inside }
+}
 
 fn Model.name(self, at: Int) -> (List<Word>, Text) {
-  referenced = @targets(@rows[at].labelled_by).flat_map(target => {
-    @label_text(target, @is_hidden[target]).map(row => Word { row, reference: target })
+  row = @rows[at]
+  referenced = @targets(row.labelled_by).flat_map(target => {
+    @label_text(target, @is_hidden[target]).map(word => Word { ..word, reference: target })
   })
 
   if not referenced.is_empty() { return (referenced, "referenced label") }
-  if @rows[at].label == :words { return ([Word { row: at, reference: none }], "own label") }
-  visible = @children[at].filter(child => not @is_hidden[child])
-  (visible.flat_map(child => @name(child).0), "children's text")
+  if own_label(row, at) is some(text) { return ([Word { row: at, text }], "own label") }
+
+  title: (List<Word>, Text) = (word_of(row.title, "t", at), "title")
+  placeholder: (List<Word>, Text) = (word_of(row.placeholder, "p", at), "placeholder")
+  others: List<(List<Word>, Text)> = match row.role {
+    :textbox => [title, placeholder, (@children_text(at), "children's text")]
+    :button | :text => [(@children_text(at), "children's text"), title]
+    :group => [title]
+  }
+
+  others.first_where(other => not other.0.is_empty()) else ([], "nothing")
 }
 
 fn first_mentions(words: [Word]) -> List<Word> {
@@ -140,7 +185,13 @@ fn Model.place(self, at: Int) -> Text {
 }
 
 fn Model.trace(self, word: Word) -> Text {
-  text = "    - \"w{word.row + 1}\" is {@place(word.row)}"
+  of = match word.text[0] {
+    't' => "the title of "
+    'p' => "the placeholder of "
+    else => ""
+  }
+
+  text = "    - \"{word.text}\" is {of}{@place(word.row)}"
   if word.reference is some(at) and at != word.row { "{text}, inside {@place(at)}" } else { text }
 }
 
@@ -150,26 +201,32 @@ fn Model.report(self) -> Text {
   for at in @reading_order() {
     role = @rows[at].role
     (found, source) = @name(at)
-    is_by_children = source == "children's text"
-    words = if role == :group and is_by_children { List<Word>() } else { first_mentions(found) }
-    name = "\"{words.map(word => "w{word.row + 1}").join(" ")}\""
+    words = first_mentions(found)
+    name = "\"{words.map(word => word.text).join(" ")}\""
     start = "  line {"{at + 1}".pad_end("{@rows.size}".size)}  "
 
-    transcript.push(
-      start + match role {
-        :text if @read_with(at) is some(around) => "(text read with line {around + 1})"
-        :text => if words.is_empty() { "(silent text)" } else { name }
-        :group => if words.is_empty() { "group" } else { "{name}, group" }
-        else => "{if words.is_empty() { "(unnamed)" } else { name }}, {role.name}"
-      }
-    )
+    var said = List<Text>()
+    if not words.is_empty() {
+      said.push(name)
+    } else if role is :button | :textbox {
+      said.push("(unnamed)")
+    }
+
+    if role != :text { said.push(role.name) }
+    for (key, value) in states_of(@rows[at], at) {
+      if key != source { said.push("{key} \"{value.replace("\u{7}", `\u{0007}`)}\"") }
+    }
+
+    if said.is_empty() { said = ["(silent text)"] }
+    if @read_with(at) is some(around) { said = ["(text read with line {around + 1})"] }
+    transcript.push(start + said.join(", "))
 
     heading = "{start}{@title(at)}: {name} from {source}"
     if words.is_empty() {
       if role is :button | :textbox { unnamed.push(start + @title(at)) }
-    } else if source != "own label" {
+    } else if source is not "own label" | "title" | "placeholder" {
       sources.push(([heading] + words.map(word => @trace(word))).join("\n"))
-    } else if role != :text {
+    } else if role != :text or source != "own label" {
       sources.push(heading)
     }
   }
@@ -213,7 +270,7 @@ fn expect_no_text_repeated_or_lost(rows: [Row]) {
   said = Map.of_pairs(sections[0])
   sources = Map.of_pairs(sections[1])
   for at, line in said {
-    own_words = if rows[at].label == :words { "\"w{at + 1}\"" } else { "" }
+    own_words = if own_label(rows[at], at) is some(word) { "\"{word}\"" } else { "" }
     name = name_in(sources.get(at) else own_words)
     heard_in = model.speakers_around(at).last_where(around => name_in(said[around]).has_all(name))
     if rows[at].role == :text and not name.is_empty() and heard_in is some(around) {

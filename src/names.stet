@@ -4,18 +4,20 @@ part lemmas/names
 import ./dump { Dump }
 import ./element { Element }
 import ./naming_rules {
-  is_element, is_heard_in, pieces_of, referenced_words, source_of, spoken, supplied_by_children,
-  supplied_words, words, words_of_children,
+  has_own_words, is_element, is_heard_in, name_words, own_piece, pieces_of, referenced_words,
+  source_of, spoken, supplied_by_children, supplied_words, words, words_of_children,
 }
 import ./ownership { Ownership }
 import ./phrases { PhraseId, Phrases, Piece, joined, joined_stays, says }
 import ./roles { kind_of }
 import ./tree { Tree, children_come_later }
 
-pub table Source   | description: Str {
-  referenced_label | "referenced label"
-  own_label        | "own label"
-  children         | "children's text"
+pub table Source   | description: Str   | lists_parts: Bool {
+  referenced_label | "referenced label" | true
+  own_label        | "own label"        | false
+  children         | "children's text"  | true
+  title            | "title"            | false
+  placeholder      | "placeholder"      | false
 }
 
 pub data Name { text: Text, source: Source, pieces: List<Piece> }
@@ -33,50 +35,69 @@ pub fn Names.new(dump: Dump, tree: Tree) -> Names {
 
   count = dump.elements.size
   var phrases = Phrases()
-  var own = List<PhraseId?>.filled(count, none), supplied = List<PhraseId?>.filled(count, none)
+  own = own_phrases(edit phrases, dump)
+  var supplied = List<PhraseId?>.filled(count, none)
   for at, index in reverse tree.order {
-    invariant every phrase in supplied { phrases.has(phrase) }
-    invariant every other in tree.order[..at] { not phrases.has_label(other) }
-    invariant every other in 0..count {
-      if dump.elements[other].label is none { own[other] is none }
-    }
-
-    invariant every other in tree.order[at..] {
-      if dump.elements[other].label is not none {
-        own[other] is not none and supplied[other] == own[other]
-      }
-    }
-
+    invariant are_own_phrases(phrases.spelled, own, dump)
     invariant every other in tree.order[at..] {
       says(phrases.spelled, supplied[other], supplied_words(dump, tree.ownership, other))
     }
 
-    if dump.elements[index].label is not none { own[index] = phrases.label(index) }
     proof children_come_later(tree, at)
-    supplied[index] = own[index] else join_supplied(edit phrases, dump, tree, supplied, index)
+    supplied[index] = supply(edit phrases, dump, tree, own, supplied, index)
   }
 
-  var choices = List<Choice?>.filled(count, none)
+  // `added` is what each element adds to its parent's text.
+  var choices = List<Choice?>.filled(count, none), added = List<PhraseId?>.filled(count, none)
   for at, index in reverse tree.order {
-    invariant every other in tree.order[at..] {
-      has_right_source(choices[other], dump.elements[other], dump, supplied)
-    }
-
+    invariant are_own_phrases(phrases.spelled, own, dump)
     invariant every other in 0..count {
       says(phrases.spelled, supplied[other], supplied_words(dump, tree.ownership, other))
     }
 
     invariant every other in tree.order[at..] {
-      says(phrases.spelled, choices[other]?.phrase, words(dump, tree.ownership, other))
+      says(phrases.spelled, added[other], words(dump, tree.ownership, other))
+    }
+
+    invariant every other in tree.order[at..] {
+      is_right_choice(phrases.spelled, choices[other], dump, tree.ownership, other)
     }
 
     proof children_come_later(tree, at)
     referenced = join_references(edit phrases, dump, tree.ownership, supplied, index)
-    children = join_children(edit phrases, dump, tree, choices, index)
-    choices[index] = choose(referenced, own[index], children)
+    children = join_children(edit phrases, dump, tree, added, index)
+    choices[index] = choose(dump.elements[index], referenced, own[index], children)
+    added[index] = added_to_parent(dump.elements[index], choices[index], children)
   }
 
   Names { phrases, supplied, choices }
+}
+
+// A phrase for each element that has a label, a title or a placeholder. Only the first of those is
+// ever heard, so one phrase stands for them all.
+fn own_phrases(edit phrases: Phrases, dump: Dump) -> List<PhraseId?> {
+  proved require every index: Size { not phrases.has_label(index) }
+  claim are_own_phrases(phrases.spelled, result, dump)
+
+  var own = List<PhraseId?>.filled(dump.elements.size, none)
+  for index, element in dump.elements {
+    invariant every later in index..dump.elements.size { not phrases.has_label(later) }
+    invariant every done in 0..index {
+      if has_own_words(dump.elements[done]) { says(phrases.spelled, own[done], own_piece(done)) }
+    }
+
+    if element.label is not none or element.title is not none or element.placeholder is not none {
+      own[index] = phrases.label(index)
+    }
+  }
+
+  own
+}
+
+spec fn are_own_phrases(spelled: [List<Piece>], own: [PhraseId?], dump: Dump) -> Bool {
+  own.size == dump.elements.size and every index, element in dump.elements {
+    if has_own_words(element) { says(spelled, own[index], own_piece(index)) }
+  }
 }
 
 // A referenced label beats an element's own label, which beats its children's text. Any element
@@ -86,7 +107,7 @@ pub spec fn Names.follows_precedence(self, dump: Dump) -> Bool {
     and @choices.size == dump.elements.size
     and every index, element in dump.elements {
       (if element.label is not none { @supplied[index] is not none })
-        and has_right_source(@choice(dump, index), element, dump, @supplied)
+        and has_right_source(@choices[index], element, dump, @supplied)
     }
 }
 
@@ -97,9 +118,20 @@ pub spec fn Names.has_right_words(self, dump: Dump, ownership: Ownership) -> Boo
     and @choices.size == dump.elements.size
     and every index in 0..dump.elements.size {
       says(@phrases.spelled, @supplied[index], supplied_words(dump, ownership, index))
-        and says(@phrases.spelled, @choices[index]?.phrase, words(dump, ownership, index))
-        and has_right_source(@choices[index], dump.elements[index], dump, @supplied)
+        and is_right_choice(@phrases.spelled, @choices[index], dump, ownership, index)
     }
+}
+
+spec fn is_right_choice(
+  spelled: [List<Piece>],
+  choice: Choice?,
+  dump: Dump,
+  ownership: Ownership,
+  index: Size,
+) -> Bool {
+  is_element(dump, ownership, index)
+    and choice?.source == source_of(dump, ownership, index)
+    and says(spelled, choice?.phrase, name_words(dump, ownership, index))
 }
 
 spec fn has_right_source(
@@ -113,7 +145,7 @@ spec fn has_right_source(
   } else if element.label is not none {
     choice?.source == :own_label
   } else {
-    choice is none or choice?.source == :children
+    choice?.source != :referenced_label and choice?.source != :own_label
   }
 }
 
@@ -121,10 +153,29 @@ spec fn leads_to_text(id: Str, dump: Dump, supplied: [PhraseId?]) -> Bool {
   dump.find(id) is some(target) and target < supplied.size and supplied[target] is not none
 }
 
-fn choose(referenced: PhraseId?, own: PhraseId?, children: PhraseId?) -> Choice? {
-  if referenced is some(phrase) { return Choice { source: :referenced_label, phrase } }
-  if own is some(phrase) { return Choice { source: :own_label, phrase } }
-  Choice { source: :children, phrase: try children }
+fn choose(element: Element, referenced: PhraseId?, own: PhraseId?, children: PhraseId?) -> Choice? {
+  kind = kind_of(element.role)
+  by_label = offer(:own_label, own, element.label is not none)
+  by_children = offer(:children, children, kind.is_named_by_children)
+  by_title = offer(:title, own, element.title is not none)
+  by_placeholder = offer(:placeholder, own, element.placeholder is not none)
+  if (offer(:referenced_label, referenced) else by_label) is some(choice) { return choice }
+  if kind == :field {
+    by_title else by_placeholder else by_children
+  } else {
+    by_children else by_title
+  }
+}
+
+fn offer(source: Source, phrase: PhraseId?, applies: Bool = true) -> Choice? {
+  if applies { Choice { source, phrase: try phrase } } else { none }
+}
+
+// A container isn't named by its children's text, but passes it up, and in place of its title.
+fn added_to_parent(element: Element, choice: Choice?, children: PhraseId?) -> PhraseId? {
+  name = choice else return children
+  is_container = not kind_of(element.role).is_named_by_children
+  if is_container and name.source == :title { children else name.phrase } else { name.phrase }
 }
 
 // A visible element's hidden children add nothing to its text. A hidden element is only ever heard
@@ -135,22 +186,26 @@ fn speaking_children(dump: Dump, tree: Tree, index: Size) -> List<Size> {
   tree.children[index].filter(child => dump.is_hidden[index] or not dump.is_hidden[child])
 }
 
-fn join_supplied(
+// An element's own label, else what its children supply, else its title.
+fn supply(
   edit phrases: Phrases,
   dump: Dump,
   tree: Tree,
+  own: [PhraseId?],
   supplied: [PhraseId?],
   index: Size,
 ) -> PhraseId? {
   proved require is_element(dump, tree.ownership, index), supplied.size == dump.elements.size
-  proved require dump.elements[index].label is none
+  proved require are_own_phrases(phrases.spelled, own, dump)
   proved require every child in tree.children[index] {
     says(phrases.spelled, supplied[child], supplied_words(dump, tree.ownership, child))
   }
 
   claim says(phrases.spelled, result, supplied_words(dump, tree.ownership, index))
   claim (old phrases.spelled).is_prefix_of(phrases.spelled)
-  claim every other: Size { phrases.has_label(other) == (old phrases).has_label(other) }
+
+  element = dump.elements[index]
+  if element.label is not none { return own[index] }
 
   proof children_supply(
     dump,
@@ -160,27 +215,28 @@ fn join_supplied(
     index,
     tree.children[index].size,
   )
-  phrases.join(speaking_children(dump, tree, index).filter_map(child => supplied[child]))
+  parts = speaking_children(dump, tree, index).filter_map(child => supplied[child])
+  if parts.is_empty() and element.title is not none { own[index] } else { phrases.join(parts) }
 }
 
 fn join_children(
   edit phrases: Phrases,
   dump: Dump,
   tree: Tree,
-  choices: [Choice?],
+  added: [PhraseId?],
   index: Size,
 ) -> PhraseId? {
-  proved require is_element(dump, tree.ownership, index), choices.size == dump.elements.size
+  proved require is_element(dump, tree.ownership, index), added.size == dump.elements.size
   proved require every child in tree.children[index] {
-    says(phrases.spelled, choices[child]?.phrase, words(dump, tree.ownership, child))
+    says(phrases.spelled, added[child], words(dump, tree.ownership, child))
   }
 
   spec count = tree.children[index].size
   claim says(phrases.spelled, result, words_of_children(dump, tree.ownership, index, count))
   claim (old phrases.spelled).is_prefix_of(phrases.spelled)
 
-  proof children_say(dump, tree.ownership, phrases.spelled, choices, index, count)
-  phrases.join(speaking_children(dump, tree, index).filter_map(child => choices[child]?.phrase))
+  proof children_say(dump, tree.ownership, phrases.spelled, added, index, count)
+  phrases.join(speaking_children(dump, tree, index).filter_map(child => added[child]))
 }
 
 fn join_references(
@@ -221,21 +277,14 @@ fn join_references(
   phrases.join(parts)
 }
 
-// A container passes its children's text up to a control around it, but isn't named by that text.
-fn Names.choice(self, dump: Dump, index: Size) -> Choice? {
-  choice = try @choices[index]
-  is_named_by_children = kind_of(dump.elements[index].role).is_named_by_children
-  if choice.source == :children and not is_named_by_children { none } else { choice }
-}
-
 // Whether a reference to this element gets any text.
 pub fn Names.supplies_label(self, index: Size) -> Bool { @supplied[index] is not none }
 
 // Returns none if the element has no name.
-pub fn Names.source(self, dump: Dump, index: Size) -> Source? { @choice(dump, index)?.source }
+pub fn Names.source(self, index: Size) -> Source? { @choices[index]?.source }
 
 pub fn Names.name(self, dump: Dump, index: Size) -> Name? {
-  claim result?.source == @source(dump, index)
+  claim result?.source == @source(index)
   claim if result is some(name) { name.text == spoken(dump, name.pieces) }
   claim every ownership: Ownership {
     if @has_right_words(dump, ownership) { is_name_of(result, dump, ownership, index) }
@@ -245,7 +294,7 @@ pub fn Names.name(self, dump: Dump, index: Size) -> Name? {
 
   claim terminates
 
-  choice = try @choice(dump, index)
+  choice = try @choices[index]
   pieces = @phrases.pieces(choice.phrase)
   Name { text: pieces.map(piece => text_of(dump, piece)).join(" "), source: choice.source, pieces }
 }
@@ -258,5 +307,6 @@ pub spec fn is_name_of(found: Name?, dump: Dump, ownership: Ownership, index: Si
 }
 
 pub fn text_of(dump: Dump, piece: Piece) -> Text {
-  dump.elements[piece.element].label else panic("only an element with a label becomes a piece")
+  element = dump.elements[piece.element]
+  element.label else element.title else element.placeholder else panic("a piece has words")
 }

@@ -69,3 +69,19 @@ test "no element is heard twice in one name" {
   expect first_name([`button labelledby=r,r`, `text #r "Go"`]) == "Go (referenced label)"
   expect first_name([`button`, ` text "Go"`, ` text "Go"`]) == "Go Go (children's text)"
 }
+
+test "a title comes after the children's text, but a field's title and placeholder come before it" {
+  child = ` text "Child"`
+  expect first_name([`button title=Tip`, child]) == "Child (children's text)"
+  expect first_name([`group title=Tip`, child]) == "Tip (title)"
+  expect first_name([`textbox placeholder=Hint title=" A  tip "`, child]) == "A tip (title)"
+  expect first_name([`textbox placeholder=" A  hint" title=" "`, child]) == "A hint (placeholder)"
+  expect first_name(["textbox placeholder=\u{f00d}", child]) == "Child (children's text)"
+}
+
+test "a referenced field supplies its children before its title, and never its placeholder" {
+  button = `button labelledby=r`
+  expect first_name([button, `textbox #r title=Tip`, ` text "A"`]) == "A (referenced label)"
+  expect first_name([button, `textbox #r title=Tip`]) == "Tip (referenced label)"
+  expect first_name([button, `group #r`, ` textbox placeholder=Hint`]) == "no name"
+}

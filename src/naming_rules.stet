@@ -3,37 +3,64 @@
 part lemmas/naming_rules
 
 import ./dump { Dump }
+import ./element { Element }
 import ./names { Source }
 import ./ownership { Ownership }
 import ./phrases { Piece, first_mentions, reached_through }
-import ./roles { is_container_role }
+import ./roles { is_container_role, is_field_role }
 import ./tree { inside_a_child }
 
 pub spec fn is_element(dump: Dump, ownership: Ownership, index: Size) -> Bool {
   ownership.parents.size == dump.elements.size and index < dump.elements.size
 }
 
-// A referenced label beats an element's own label, which beats its children's text.
+// The first source that has something to say.
 pub spec fn source_of(dump: Dump, ownership: Ownership, index: Size) -> Source? {
   require is_element(dump, ownership, index)
 
   element = dump.elements[index]
   if referenced_words(dump, ownership, element.labelled_by).size > 0 { return :referenced_label }
   if element.label is not none { return :own_label }
-  if is_container_role(element.role) or words(dump, ownership, index).size == 0 { return none }
-  :children
+  if is_field_role(element.role) {
+    if element.title is not none { return :title }
+    if element.placeholder is not none { return :placeholder }
+  }
+
+  children = words_of_children(dump, ownership, index, ownership.children_of(index).size)
+  if children.size > 0 and not is_container_role(element.role) { return :children }
+  if element.title is not none { :title } else { none }
 }
 
 // The parts of an element's name, if it has one. No element is heard twice.
 pub spec fn pieces_of(dump: Dump, ownership: Ownership, index: Size) -> [Piece] {
   require is_element(dump, ownership, index)
 
-  first_mentions(words(dump, ownership, index))
+  first_mentions(name_words(dump, ownership, index))
 }
 
-// The labels of the pieces' elements, joined by spaces.
+// The words of an element's name, with any repeats.
+pub spec fn name_words(dump: Dump, ownership: Ownership, index: Size) -> [Piece] {
+  require is_element(dump, ownership, index)
+
+  source = source_of(dump, ownership, index) else return []
+  if source == :title { own_piece(index) } else { words(dump, ownership, index) }
+}
+
+// An element's own label, else its title, else its placeholder.
+pub spec fn own_piece(index: Size) -> [Piece] { [Piece { element: index, through: none }] }
+
+pub spec fn has_own_words(element: Element) -> Bool {
+  element.label is not none or element.title is not none or element.placeholder is not none
+}
+
+// The words of the pieces' elements, joined by spaces.
 pub spec fn spoken(dump: Dump, pieces: [Piece]) -> [u8] {
-  pieces.map(piece => dump.elements.get(piece.element)?.label else "").join(" ")
+  pieces
+    .map(piece => {
+      element = dump.elements.get(piece.element)
+      element?.label else element?.title else element?.placeholder else ""
+    })
+    .join(" ")
 }
 
 // Whether this is the element's name, or is none because it has none.
@@ -50,15 +77,19 @@ pub spec fn is_traced(dump: Dump, ownership: Ownership, index: Size) -> Bool {
     and not (source == :own_label and dump.elements[index].role == "text")
 }
 
-// The words from the first source that has any. A child adds these to its parent's text.
+// What a child adds to its parent's text: the words from the first source that has any. Here a
+// container's children count too.
 pub spec fn words(dump: Dump, ownership: Ownership, index: Size) -> [Piece] {
   require is_element(dump, ownership, index)
   decreases (ownership.height(index), ownership.children_of(index).size + 1)
 
-  referenced = referenced_words(dump, ownership, dump.elements[index].labelled_by)
+  element = dump.elements[index]
+  referenced = referenced_words(dump, ownership, element.labelled_by)
   if referenced.size > 0 { return referenced }
-  if dump.elements[index].label is not none { return [Piece { element: index, through: none }] }
-  words_of_children(dump, ownership, index, ownership.children_of(index).size)
+  if element.label is not none { return own_piece(index) }
+  if is_field_role(element.role) and has_own_words(element) { return own_piece(index) }
+  children = words_of_children(dump, ownership, index, ownership.children_of(index).size)
+  if children.size == 0 and element.title is not none { own_piece(index) } else { children }
 }
 
 // The words of an element's first `count` children.
@@ -87,13 +118,16 @@ pub spec fn referenced_words(dump: Dump, ownership: Ownership, ids: [Text]) -> [
   earlier + reached_through(supplied_words(dump, ownership, target), target)
 }
 
-// A referenced element, hidden or not, supplies its own label or else what its children supply.
+// A referenced element, hidden or not, supplies its own label, else what its children supply, else
+// its title.
 pub spec fn supplied_words(dump: Dump, ownership: Ownership, index: Size) -> [Piece] {
   require is_element(dump, ownership, index)
   decreases (ownership.height(index), ownership.children_of(index).size + 1)
 
-  if dump.elements[index].label is not none { return [Piece { element: index, through: none }] }
-  supplied_by_children(dump, ownership, index, ownership.children_of(index).size)
+  element = dump.elements[index]
+  if element.label is not none { return own_piece(index) }
+  children = supplied_by_children(dump, ownership, index, ownership.children_of(index).size)
+  if children.size == 0 and element.title is not none { own_piece(index) } else { children }
 }
 
 // What an element's first `count` children supply.

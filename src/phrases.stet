@@ -23,7 +23,8 @@ pub type Phrases {
     every earlier in 0..id { phrase is not :label(_) or @all[earlier] != phrase }
   }
 
-// One element's label as a part of a name. `through` is the referenced element that led to it.
+// One element's label, title or placeholder as a part of a name. `through` is the referenced
+// element that led to it.
 pub data Piece { element: Size, through: Size? }
 
 // A phrase is only made from earlier ones.

@@ -2,7 +2,7 @@
 part lemmas/report
 
 import ./dump { Dump }
-import ./names { Name, Names, is_name_of, source_is_right, text_of }
+import ./names { Name, Names, Source, is_name_of, source_is_right, text_of }
 import ./naming_rules {
   is_spoken_name, is_traced, nothing_shows_in_unnamed, pieces_have_labels, pieces_of,
   shows_label_in, source_of, spoken, words,
@@ -60,7 +60,7 @@ pub fn Report.new(take dump: Dump) -> Report {
   reading_order = tree.reading_order(dump)
   unnamed = reading_order.filter(index => is_unnamed_control(dump, names, index))
   prove every index in 0..dump.elements.size {
-    names.source(dump, index) == source_of(dump, ownership, index)
+    names.source(index) == source_of(dump, ownership, index)
   } by {
     source_is_right(names, dump, ownership, index)
   }
@@ -76,7 +76,7 @@ pub fn Report.new(take dump: Dump) -> Report {
 }
 
 fn is_unnamed_control(dump: Dump, names: Names, index: Size) -> Bool {
-  kind_of(dump.elements[index].role).is_control and names.source(dump, index) is none
+  kind_of(dump.elements[index].role).is_control and names.source(index) is none
 }
 
 // Passes the report to `print` a line at a time, since it can be far longer than the dump.
@@ -116,7 +116,7 @@ pub fn with_line_feed(line: Str) -> Text {
 }
 
 // What the transcript has for one element.
-type Entry = announced(name: Text?) | read_with_line(Int)
+type Entry = announced(name: Text?, source: Source?) | read_with_line(Int)
 
 fn Report.write_transcript<E>(self, print: fn(Str) fails E) fails E {
   // Each visible element has exactly one entry, in reading order, and it's the right one.
@@ -149,11 +149,11 @@ fn Report.next_entry(self, at: Size, edit speakers: Speakers) -> Entry {
   proof pieces_have_labels(@dump, @tree.ownership, index)
   proof closed_lines_stay_closed(@tree, @reading_order, at)
   proof no_text_is_lost(@dump, @tree.ownership, @reading_order, at)
-  name = @names.name(@dump, index) else return :announced(none)
+  name = @names.name(@dump, index) else return :announced(none, none)
   prove is_name_of(name, @dump, @tree.ownership, index)
 
   // A container is read through, even where its label is inside it.
-  if not kind_of(role).is_named_by_children { return :announced(name.text) }
+  if not kind_of(role).is_named_by_children { return :announced(name.text, name.source) }
 
   // Elements are read from the outside in, so the last line around a text is the nearest.
   speakers.drop_closed(name.pieces, other => @is_around(other, at))
@@ -164,7 +164,7 @@ fn Report.next_entry(self, at: Size, edit speakers: Speakers) -> Entry {
   }
 
   speakers.add(at, name.pieces)
-  :announced(name.text)
+  :announced(name.text, name.source)
 }
 
 fn Report.is_around(self, outer: Size, inner: Size) -> Bool {
@@ -179,8 +179,9 @@ spec fn Report.is_right_entry(self, at: Size, entry: Entry) -> Bool {
   other = read_with(@dump, @tree.ownership, @reading_order, at)
   match entry {
     :read_with_line(line) => other is some(around) and line == @line_at(around)
-    :announced(name) =>
-      other is none and is_spoken_name(name, @dump, @tree.ownership, @reading_order[at])
+    :announced(name, source) => other is none
+      and is_spoken_name(name, @dump, @tree.ownership, @reading_order[at])
+      and source == source_of(@dump, @tree.ownership, @reading_order[at])
   }
 }
 
@@ -192,7 +193,7 @@ spec fn Report.line_at(self, at: Size) -> Int {
 
 fn Report.write_entry<E>(self, index: Size, entry: Entry, print: fn(Str) fails E) fails E {
   print(@row(index, match entry {
-    :announced(name) => announce(@dump.elements[index], name)
+    :announced(name, source) => announce(@dump.elements[index], name, source)
     :read_with_line(line) => "(text read with line {line})"
   }))
 }
@@ -221,13 +222,16 @@ fn Report.write_sources<E>(self, print: fn(Str) fails E) fails E {
 }
 
 fn Report.write_source<E>(self, index: Size, name: Name, print: fn(Str) fails E) fails E {
-  // Each part is traced once, in order. An own label is on the element's own line.
+  // Each part is traced once, in order. An own label, a title or a placeholder is on the element's
+  // own line.
   claim before Report.describe(_, piece) { name.pieces.get(Report.describe.calls.size) == piece }
-  claim if succeeds and name.source != :own_label { Report.describe.calls.size == name.pieces.size }
+  claim if succeeds and name.source is not :own_label | :title | :placeholder {
+    Report.describe.calls.size == name.pieces.size
+  }
 
   title = @dump.elements[index].role_and_id()
   print(@row(index, "{title}: {quoted(name.text)} from {name.source.description}"))
-  if name.source == :own_label { return }
+  if not name.source.lists_parts { return }
   for piece in name.pieces { print("    {printable(@describe(piece))}") }
 }
 
@@ -237,12 +241,18 @@ fn Report.has_name_to_trace(self, index: Size) -> Bool {
   claim result == is_traced(@dump, @tree.ownership, index)
 
   proof source_is_right(@names, @dump, @tree.ownership, index)
-  source = @names.source(@dump, index) else return false
+  source = @names.source(index) else return false
   source != :own_label or @dump.elements[index].role != "text"
 }
 
 fn Report.describe(self, piece: Piece) -> Text {
-  var text = "- {quoted(text_of(@dump, piece))} is {@locate(piece.element)}"
+  element = @dump.elements[piece.element]
+  var text = "- {quoted(text_of(@dump, piece))} is "
+  if element.label is none {
+    text.add(if element.title is none { "the placeholder of " } else { "the title of " })
+  }
+
+  text.add(@locate(piece.element))
   if piece.through is some(target) and target != piece.element {
     text.add(", inside {@locate(target)}")
   }

@@ -16,6 +16,11 @@ pub spec fn is_control_role(role: Str) -> Bool {
     or role is "switch" | "tab" | "textbox" | "treeitem"
 }
 
+// The fields, as README.md lists them.
+pub spec fn is_field_role(role: Str) -> Bool {
+  role is "combobox" | "listbox" | "searchbox" | "slider" | "spinbutton" | "textbox"
+}
+
 // A container is read through, and isn't named by its children.
 pub spec fn is_container_role(role: Str) -> Bool {
   not is_control_role(role)
@@ -25,6 +30,7 @@ pub spec fn is_container_role(role: Str) -> Bool {
 
 pub fn kind_of(role: Str) -> Kind {
   claim result.is_control == is_control_role(role)
+  claim (result == :field) == is_field_role(role)
   claim result.is_named_by_children == not is_container_role(role)
 
   match role {

@@ -49,8 +49,23 @@ test "every role but a container is named by its children, and only a field is w
   }
 }
 
-test "a value, a placeholder or a description doesn't name a control" {
-  attribute = each(`value="A"`, `placeholder="A"`, `description="A"`, "describedby=a")
+test "a title names any role, and a placeholder just a field, with a warning for a control" {
+  for role in "{fields} {other_controls} {content} {containers}".words() {
+    is_field = fields.words().has(role)
+    titled = printed("{role} title=A")
+    expect titled.contains("line 1  {role}: \"A\" from title\n\n")
+    expect titled.contains("this {role} is named only by its title\n")
+      == (is_field or other_controls.words().has(role))
+
+    prompted = printed("{role} placeholder=A")
+    expect prompted.contains("line 1  {role}: \"A\" from placeholder\n\n") == is_field
+    expect prompted.contains("this {role} is named only by its placeholder\n") == is_field
+    expect prompted.contains(`placeholder "A"`) == not is_field
+  }
+}
+
+test "a value or a description doesn't name a control" {
+  attribute = each(`value="A"`, `description="A"`, "describedby=a")
   expect printed("textbox {attribute}\ntext #a \"A\"")
     .ends_with("\nUnnamed controls (1)\n  line 1  textbox\n")
 }

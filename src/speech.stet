@@ -1,8 +1,9 @@
 // What a screen reader says for one element: its name, its role, and then its states.
 import ./element { Element, State }
+import ./names { Source }
 import ./roles { kind_of }
 
-pub fn announce(element: Element, name: Str?) -> Text {
+pub fn announce(element: Element, name: Str?, source: Source? = none) -> Text {
   var parts = List<Text>()
   if name is some(text) {
     parts.push(quoted(text))
@@ -11,13 +12,15 @@ pub fn announce(element: Element, name: Str?) -> Text {
   }
 
   if element.role is not "text" | "generic" | "none" | "presentation" { parts.push(element.role) }
-  parts.append(element.states.filter_map(state => spoken_state(state)))
+  parts.append(element.states.filter_map(state => spoken_state(state, source)))
   if parts.is_empty() { "(silent {element.role})" } else { parts.join(", ") }
 }
 
 pub fn quoted(text: Str) -> Text { `"` + text.replace(`\`, `\\`).replace(`"`, `\"`) + `"` }
 
-fn spoken_state(state: State) -> Text? {
+fn spoken_state(state: State, source: Source?) -> Text? {
+  if state.key == "title" and source == :title { return none }
+  if state.key == "placeholder" and source == :placeholder { return none }
   if holds_words(state.key) { return "{state.key} {quoted(state.value)}" }
   if is_other_reference(state.key) { return none }
 
@@ -36,7 +39,7 @@ fn spoken_state(state: State) -> Text? {
 // These hold a page's own words, so "False" or "Mixed" is something to say and not a setting.
 fn holds_words(key: Str) -> Bool {
   key is "braillelabel" | "brailleroledescription" | "colindextext" | "description" | "keyshortcuts"
-    or key is "placeholder" | "roledescription" | "rowindextext" | "value" | "valuetext"
+    or key is "placeholder" | "roledescription" | "rowindextext" | "title" | "value" | "valuetext"
 }
 
 // These hold ids, which nobody hears, and they change neither a name nor the reading order.
@@ -53,7 +56,7 @@ const known_states: Set<Text> = Set.of(
     colindextext collapsed colspan current description disabled editable expanded focusable focused
     haspopup invalid keyshortcuts level live modal multiline multiselectable orientation placeholder
     posinset pressed readonly relevant required roledescription rowcount rowindex rowindextext
-    rowspan selected setsize sort value valuemax valuemin valuenow valuetext visited
+    rowspan selected setsize sort title value valuemax valuemin valuenow valuetext visited
     """.words()
     .map(key => "{key}")
 )

@@ -38,10 +38,10 @@ test "a slider's or a field's words aren't taken for a state that's on or off" {
   expect said(`radio "A" description="True"`) == `"A", radio, description "True"`
 }
 
-// These are all the properties that ARIA gives the type "string", and `value`.
+// These are all the properties that ARIA gives the type "string", and `title` and `value`.
 const keys_with_words = """
   braillelabel brailleroledescription colindextext description keyshortcuts placeholder
-  roledescription rowindextext value valuetext
+  roledescription rowindextext title value valuetext
   """
 
 test "an attribute that holds words says them in the same way, whatever they are" {
@@ -70,6 +70,7 @@ test "an attribute's words read back whole from its quotes" (fragments: List<Fra
     spoken = announce(element, none)
     shown = spoken.trim_prefix("group, {key} ")
     expect shown.starts_with(`"`)
-    expect parse_element("group {key}={shown}", 1) == element
+    read_back = parse_element("group {key}={shown}", 1)
+    expect Element { ..read_back, title: none, placeholder: none } == element
   }
 }

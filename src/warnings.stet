@@ -52,8 +52,12 @@ fn element_warnings(dump: Dump, names: Names, index: Size) -> List<Text> {
     messages.push("{element.role} isn't a known role, so it isn't checked for a name")
   }
 
-  if kind == :field and names.source(dump, index) == :children {
-    messages.push("a browser wouldn't name this {element.role} from its children's text")
+  if kind.is_control and names.source(index) is some(source) {
+    if source is :title | :placeholder {
+      messages.push("this {element.role} is named only by its {source.description}")
+    } else if source == :children and kind == :field {
+      messages.push("a browser wouldn't name this {element.role} from its children's text")
+    }
   }
 
   messages + element.labelled_by.filter_map(id => reference_warning(dump, names, index, id))

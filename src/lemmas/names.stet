@@ -29,23 +29,23 @@ proof fn children_say(
   dump: Dump,
   ownership: Ownership,
   spelled: [List<Piece>],
-  choices: [Choice?],
+  added: [PhraseId?],
   index: Size,
   count: Int,
 ) {
-  require is_element(dump, ownership, index), choices.size == dump.elements.size
+  require is_element(dump, ownership, index), added.size == dump.elements.size
   require 0 <= count <= ownership.children_of(index).size
   require every child in ownership.children_of(index) {
-    says(spelled, choices[child]?.phrase, words(dump, ownership, child))
+    says(spelled, added[child], words(dump, ownership, child))
   }
 
   spec heard =
     ownership.children_of(index)[..count].filter(child => is_heard_in(dump, child, index))
-  claim joined(spelled, heard.filter_map(child => choices[child]?.phrase))
+  claim joined(spelled, heard.filter_map(child => added[child]))
     == words_of_children(dump, ownership, index, count)
 
   if count > 0 {
-    children_say(dump, ownership, spelled, choices, index, count - 1)
+    children_say(dump, ownership, spelled, added, index, count - 1)
   }
 }
 
@@ -61,7 +61,7 @@ proof fn references_have_text(names: Names, dump: Dump, ownership: Ownership, id
 
 pub proof fn source_is_right(names: Names, dump: Dump, ownership: Ownership, index: Size) {
   require names.has_right_words(dump, ownership), index < dump.elements.size
-  claim names.source(dump, index) == source_of(dump, ownership, index)
+  claim names.source(index) == source_of(dump, ownership, index)
 
   references_have_text(names, dump, ownership, dump.elements[index].labelled_by)
 }
