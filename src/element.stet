@@ -15,6 +15,7 @@ pub data Element {
   title: Text? = none,
   placeholder: Text? = none,
   labelled_by: List<Text> = [],
+  label_for: Text? = none,
   owns: List<Text> = [],
   is_marked_hidden: Bool = false,
   states: List<State> = [],
@@ -88,7 +89,7 @@ fn parse_attribute(edit input: scan.Scanner, line: Int) -> (Text, Text) {
     return (key, value)
   }
 
-  if key is "alt" | "id" | "label" | "labelledby" | "owns" | "placeholder" | "title" {
+  if key is "alt" | "for" | "id" | "label" | "labelledby" | "owns" | "placeholder" | "title" {
     fail SyntaxError { line, message: "{key} needs a value, as in {key}=x" }
   }
 
@@ -135,9 +136,9 @@ fn next_word(input: scan.Scanner) -> Text {
 
 fn Element.set(edit self, key: Str, value: Str) {
   match key {
-    "id" => {
+    "id" | "for" => {
       [id] = split_ids(value) else fail SyntaxError { line: @line, message: "expected one id" }
-      @id = id
+      if key == "id" { @id = id } else { @label_for = id }
     }
     "label" => if tidied(value) is some(label) { @label = label }
     "alt" => if @label is none { @label = tidied(value) }

@@ -72,8 +72,14 @@ test "alt is the label of an element that has no other, and is never a state" {
 }
 
 test "an attribute that can name an element needs a value" {
-  key = each("alt", "label", "labelledby", "placeholder", "title")
+  key = each("alt", "for", "label", "labelledby", "placeholder", "title")
   expect problem("img {key} hidden") == "{key} needs a value, as in {key}=x"
+}
+
+test "for takes exactly one id, and is never a state" {
+  expect parsed("label for={each("a", "#a", `" a "`)}")
+    == Element { line: 1, role: "label", label_for: "a" }
+  expect problem("label for={each(`"first last"`, "a,b", `""`)}") == "expected one id"
 }
 
 // This goes by Unicode's own categories, and not by the code's ranges.

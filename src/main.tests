@@ -111,3 +111,12 @@ test "a space after a comma doesn't drop an id from a list" with scenarios {
       == CommandResult { exit_code: 2, stderr: "axread: line 3: {message}\n" }
   })
 }
+
+test "a bare alt, or a for with two ids, refuses the dump" with scenarios {
+  with_tool(() => {
+    expect run_command("", input: "link\n  img alt\n")
+      == CommandResult { exit_code: 2, stderr: "axread: line 2: alt needs a value, as in alt=x\n" }
+    expect run_command("", input: "label \"Name\" for=\"first last\"\ntextbox #first\n")
+      == CommandResult { exit_code: 2, stderr: "axread: line 1: expected one id\n" }
+  })
+}

@@ -28,6 +28,12 @@ pub spec fn is_container_role(role: Str) -> Bool {
     and role is not "cell" | "gridcell" | "columnheader" | "rowheader"
 }
 
+// The roles that a label element can name, as README.md lists them.
+pub spec fn is_labelable_role(role: Str) -> Bool {
+  is_field_role(role)
+    or role is "button" | "checkbox" | "meter" | "progressbar" | "radio" | "switch"
+}
+
 pub fn kind_of(role: Str) -> Kind {
   claim result.is_control == is_control_role(role)
   claim (result == :field) == is_field_role(role)
@@ -40,6 +46,13 @@ pub fn kind_of(role: Str) -> Kind {
     "cell" | "columnheader" | "gridcell" | "heading" | "rowheader" | "text" | "tooltip" => :content
     else => if structure_roles.has(role) { :structure } else { :unknown }
   }
+}
+
+pub fn is_labelable(role: Str) -> Bool {
+  claim result == is_labelable_role(role)
+
+  role is "button" | "checkbox" | "meter" | "progressbar" | "radio" | "switch"
+    or kind_of(role) == :field
 }
 
 // The rest of ARIA's roles, and `label`, which browsers' dumps have.

@@ -57,3 +57,41 @@ test "a title or a placeholder is a state, as it's written, unless it's the name
   expect printed(`textbox title="" placeholder=B`).contains(`"B", textbox, title ""` + "\n")
   expect printed(`button #a labelledby=a title=A`).contains(`"A", button, title "A"` + "\n")
 }
+
+test "a for that gives no target names nothing, whatever its label wraps" {
+  dump = """
+    label for=gone
+      text "Name"
+      textbox
+    label "Help" for=help
+    link #help
+    text "Age" for=age
+    spinbutton #age
+    label "Old" for=gone hidden
+    """
+
+  expect printed(dump) == """
+    Transcript (7)
+      line 1  label
+      line 2  "Name"
+      line 3  (unnamed), textbox
+      line 4  "Help", label
+      line 5  (unnamed), link
+      line 6  "Age"
+      line 7  (unnamed), spinbutton
+
+    Name sources (1)
+      line 4  label: "Help" from own label
+
+    Unnamed controls (3)
+      line 3  textbox
+      line 5  link #help
+      line 7  spinbutton #age
+
+    Warnings (3)
+      line 1  for #gone is ignored: no element has that id
+      line 4  for #help is ignored: a label can't name that role
+      line 6  for #age is ignored: only a label can have it
+
+    """
+}

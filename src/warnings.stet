@@ -1,8 +1,9 @@
 // What in a dump had no effect, or not the effect that its author may expect.
 import ./dump { Dump }
+import ./element { Element }
 import ./names { Names }
 import ./ownership { Ownership }
-import ./roles { kind_of }
+import ./roles { is_labelable, kind_of }
 import ./speech { is_known_state }
 
 pub data Warning { element: Size, message: Text }
@@ -60,7 +61,18 @@ fn element_warnings(dump: Dump, names: Names, index: Size) -> List<Text> {
     }
   }
 
-  messages + element.labelled_by.filter_map(id => reference_warning(dump, names, index, id))
+  messages += element.labelled_by.filter_map(id => reference_warning(dump, names, index, id))
+  if element.label_for is some(id) and why_for_is_ignored(dump, element, id) is some(reason) {
+    messages.push("for #{id} is ignored: {reason}")
+  }
+
+  messages
+}
+
+fn why_for_is_ignored(dump: Dump, element: Element, id: Str) -> Text? {
+  if element.role != "label" { return "only a label can have it" }
+  target = dump.find(id) else return "no element has that id"
+  if is_labelable(dump.elements[target].role) { none } else { "a label can't name that role" }
 }
 
 fn reference_warning(dump: Dump, names: Names, index: Size, id: Str) -> Text? {

@@ -37,3 +37,12 @@ test "a word that was probably meant as something other than a state" {
     "1: hiden isn't a known attribute, so it's taken as a state",
   ]
 }
+
+test "a visible for that gives no target, with the first reason that applies" {
+  expect warned("text for=gone\nlabel for=gone\nlabel #l for=l\nlabel for=gone hidden") == [
+    "1: for #gone is ignored: only a label can have it",
+    "2: for #gone is ignored: no element has that id",
+    "3: for #l is ignored: a label can't name that role",
+  ]
+  expect warned("label for=a\nlabel for=b\nmeter #a\nswitch #b hidden").is_empty()
+}
