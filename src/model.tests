@@ -1,10 +1,11 @@
 // Compares whole reports with a slow model that's written from the rules, on generated dumps.
+import random
 import tasks
 import ./helpers { printed }
 
 // With so few ids, references often clash, dangle and circle.
 type Id = a | b | c | d
-type Role = button | textbox | text | group
+type Role = button | textbox | text | group | label | meter
 type Label = absent | blank | glyph | words
 type Small = Int where 0 <= it <= 3
 
@@ -19,6 +20,7 @@ data Row {
   alt: Label = :absent,
   title: Label = :absent,
   placeholder: Label = :absent,
+  label_for: Id? = none,
 }
 
 fn listed(pair: (Id?, Id?)) -> List<Id> { [pair.0, pair.1].filter_map(id => id) }
@@ -60,6 +62,7 @@ fn written(rows: [Row]) -> Text {
     if value_of(row.alt, "a", at) is some(value) { text.add(" alt=\"{value}\"") }
     if value_of(row.label, "w", at) is some(value) { text.add(" \"{value}\"") }
     for (key, value) in states_of(row, at) { text.add(" {key}=\"{value}\"") }
+    if row.label_for is some(id) { text.add(" for={id.name}") }
     if row.hidden_if_3 == 3 { text.add(" hidden") }
     text.add(" labelledby=\"{joined(row.labelled_by)}\" owns=\"{joined(row.owns)}\"\n")
   }
@@ -107,12 +110,39 @@ fn word_of(label: Label, letter: Str, at: Int) -> List<Word> {
   if label == :words { [Word { row: at, text: "{letter}{at + 1}" }] } else { [] }
 }
 
-// The text of a referenced row.
-fn Model.label_text(self, at: Int, with_hidden: Bool) -> List<Word> {
-  if @is_hidden[at] and not with_hidden { return [] }
+// The text of a referenced row or a label, as if the rows in `gone` weren't there.
+fn Model.label_text(self, at: Int, with_hidden: Bool, gone: [Int]) -> List<Word> {
+  if gone.has(at) or (@is_hidden[at] and not with_hidden) { return [] }
   if own_label(@rows[at], at) is some(text) { return [Word { row: at, text }] }
-  inside = @children[at].flat_map(child => @label_text(child, with_hidden))
+  inside = @children[at].flat_map(child => @label_text(child, with_hidden, gone))
   if inside.is_empty() { word_of(@rows[at].title, "t", at) } else { inside }
+}
+
+fn can_have_label(role: Role) -> Bool { role is :button | :textbox | :meter }
+
+fn is_container(role: Role) -> Bool { role is :group | :label | :meter }
+
+fn Model.label_target(self, at: Int) -> Int? {
+  if @rows[at].role != :label { return none }
+  candidates = if @rows[at].label_for is some(id) {
+    @targets((id, none))
+  } else {
+    @subtree(at).filter(other => not @is_hidden[other])
+  }
+
+  candidates.first_where(other => can_have_label(@rows[other].role))
+}
+
+fn Model.labels_text(self, at: Int) -> List<Word> {
+  var words = List<Word>()
+  for label in 0..@rows.size {
+    if @label_target(label) != at { continue }
+    for word in @label_text(label, @is_hidden[label], @subtree(at)) {
+      words.push(Word { ..word, reference: label })
+    }
+  }
+
+  words
 }
 
 fn Model.children_text(self, at: Int) -> List<Word> {
@@ -121,7 +151,7 @@ fn Model.children_text(self, at: Int) -> List<Word> {
 
 fn Model.added_by(self, child: Int) -> List<Word> {
   (name, source) = @name(child)
-  if @rows[child].role != :group or source is not "title" | "nothing" { return name }
+  if not is_container(@rows[child].role) or source is not "title" | "nothing" { return name }
   inside = @children_text(child)
   if inside.is_empty() { name } else { inside }
 }
@@ -129,18 +159,20 @@ fn Model.added_by(self, child: Int) -> List<Word> {
 fn Model.name(self, at: Int) -> (List<Word>, Text) {
   row = @rows[at]
   referenced = @targets(row.labelled_by).flat_map(target => {
-    @label_text(target, @is_hidden[target]).map(word => Word { ..word, reference: target })
+    @label_text(target, @is_hidden[target], []).map(word => Word { ..word, reference: target })
   })
 
   if not referenced.is_empty() { return (referenced, "referenced label") }
   if own_label(row, at) is some(text) { return ([Word { row: at, text }], "own label") }
+  labelled = @labels_text(at)
+  if not labelled.is_empty() { return (labelled, "label element") }
 
   title: (List<Word>, Text) = (word_of(row.title, "t", at), "title")
   placeholder: (List<Word>, Text) = (word_of(row.placeholder, "p", at), "placeholder")
   others: List<(List<Word>, Text)> = match row.role {
     :textbox => [title, placeholder, (@children_text(at), "children's text")]
     :button | :text => [(@children_text(at), "children's text"), title]
-    :group => [title]
+    :group | :label | :meter => [title]
   }
 
   others.first_where(other => not other.0.is_empty()) else ([], "nothing")
@@ -162,7 +194,7 @@ fn Model.reading_order(self) -> List<Int> {
 // The rows around this one, with the nearest last, apart from containers.
 fn Model.speakers_around(self, at: Int) -> List<Int> {
   @reading_order().filter(other => {
-    other != at and @subtree(other).has(at) and @rows[other].role != :group
+    other != at and @subtree(other).has(at) and not is_container(@rows[other].role)
   })
 }
 
@@ -242,9 +274,42 @@ fn section(title: Str, entries: [Text]) -> Text {
   "{title} ({entries.size})\n" + entries.map(entry => "{entry}\n").join("")
 }
 
-test "the report matches the model" (rows: List<Row>) {
+fn expect_report_matches_model(rows: [Row]) {
   (before_warnings, _) = printed(written(rows)).cut_text("\nWarnings (")
   expect before_warnings == Model(rows).report()
+}
+
+test "the report matches the model" (rows: List<Row>) { expect_report_matches_model(rows) }
+
+// Generated dumps seldom have a label that wins, so these have many labels and few own words.
+test "the report matches the model on forms that are full of labels" {
+  var rng = random.new(1)
+  var labelled = 0
+  for _ in 0..5000 {
+    rows = List.filled_by(10, _ => form_row(edit rng))
+    expect_report_matches_model(rows)
+    expect_no_text_repeated_or_lost(rows)
+    labelled += Int(printed(written(rows)).contains("from label element"))
+  }
+
+  expect labelled > 1000
+}
+
+fn form_row(edit rng: random.Rng) -> Row {
+  roles = [Role.label, :label, :label, :button, :textbox, :text, :group, :meter]
+  labels = [Label.words, :blank, :absent, :absent]
+  Row {
+    depth: min(rng.below(7), 3),
+    role: roles[rng.below(8)],
+    id: Id.all.get(rng.below(6)),
+    label: labels[rng.below(4)],
+    title: labels[rng.below(3)],
+    placeholder: labels[rng.below(4)],
+    labelled_by: (Id.all.get(rng.below(30)), none),
+    label_for: Id.all.get(rng.below(8)),
+    owns: (Id.all.get(rng.below(16)), none),
+    hidden_if_3: if rng.below(12) == 0 { 3 } else { 0 },
+  }
 }
 
 // Each line of a report's section that's about a row, as that row and what the line says.

@@ -1,11 +1,13 @@
 // Works out each element's spoken name, and where it came from.
-part lemmas/names
+part label_phrases, lemmas/names
 
 import ./dump { Dump }
 import ./element { Element }
+import ./labels { find_labels }
 import ./naming_rules {
-  has_own_words, is_element, is_heard_in, name_words, own_piece, pieces_of, referenced_words,
-  source_of, spoken, supplied_by_children, supplied_words, words, words_of_children,
+  has_own_words, is_element, is_heard_in, is_left_out, name_words, own_piece, pieces_of,
+  referenced_words, source_of, spoken, supplied_by_children, supplied_words, words,
+  words_of_children,
 }
 import ./ownership { Ownership }
 import ./phrases { PhraseId, Phrases, Piece, joined, joined_stays, says }
@@ -15,6 +17,7 @@ import ./tree { Tree, children_come_later }
 pub table Source   | description: Str   | lists_parts: Bool {
   referenced_label | "referenced label" | true
   own_label        | "own label"        | false
+  label_element    | "label element"    | true
   children         | "children's text"  | true
   title            | "title"            | false
   placeholder      | "placeholder"      | false
@@ -40,19 +43,22 @@ pub fn Names.new(dump: Dump, tree: Tree) -> Names {
   for at, index in reverse tree.order {
     invariant are_own_phrases(phrases.spelled, own, dump)
     invariant every other in tree.order[at..] {
-      says(phrases.spelled, supplied[other], supplied_words(dump, tree.ownership, other))
+      says(phrases.spelled, supplied[other], supplied_words(dump, tree.ownership, other, none))
     }
 
     proof children_come_later(tree, at)
-    supplied[index] = supply(edit phrases, dump, tree, own, supplied, index)
+    supplied[index] =
+      supply(edit phrases, dump, tree, own, index, proof_only(none), child => supplied[child])
   }
+
+  labels = find_labels(dump, tree)
 
   // `added` is what each element adds to its parent's text.
   var choices = List<Choice?>.filled(count, none), added = List<PhraseId?>.filled(count, none)
   for at, index in reverse tree.order {
     invariant are_own_phrases(phrases.spelled, own, dump)
     invariant every other in 0..count {
-      says(phrases.spelled, supplied[other], supplied_words(dump, tree.ownership, other))
+      says(phrases.spelled, supplied[other], supplied_words(dump, tree.ownership, other, none))
     }
 
     invariant every other in tree.order[at..] {
@@ -65,8 +71,14 @@ pub fn Names.new(dump: Dump, tree: Tree) -> Names {
 
     proof children_come_later(tree, at)
     referenced = join_references(edit phrases, dump, tree.ownership, supplied, index)
+    labelled = if referenced is none and dump.elements[index].label is none {
+      join_labels(edit phrases, dump, tree, own, supplied, labels[index], index)
+    } else {
+      none
+    }
+
     children = join_children(edit phrases, dump, tree, added, index)
-    choices[index] = choose(dump.elements[index], referenced, own[index], children)
+    choices[index] = choose(dump.elements[index], referenced, own[index], labelled, children)
     added[index] = added_to_parent(dump.elements[index], choices[index], children)
   }
 
@@ -117,7 +129,7 @@ pub spec fn Names.has_right_words(self, dump: Dump, ownership: Ownership) -> Boo
     and @supplied.size == dump.elements.size
     and @choices.size == dump.elements.size
     and every index in 0..dump.elements.size {
-      says(@phrases.spelled, @supplied[index], supplied_words(dump, ownership, index))
+      says(@phrases.spelled, @supplied[index], supplied_words(dump, ownership, index, none))
         and is_right_choice(@phrases.spelled, @choices[index], dump, ownership, index)
     }
 }
@@ -153,13 +165,21 @@ spec fn leads_to_text(id: Str, dump: Dump, supplied: [PhraseId?]) -> Bool {
   dump.find(id) is some(target) and target < supplied.size and supplied[target] is not none
 }
 
-fn choose(element: Element, referenced: PhraseId?, own: PhraseId?, children: PhraseId?) -> Choice? {
+fn choose(
+  element: Element,
+  referenced: PhraseId?,
+  own: PhraseId?,
+  labelled: PhraseId?,
+  children: PhraseId?,
+) -> Choice? {
+  if referenced is not none { return offer(:referenced_label, referenced) }
+  if element.label is not none { return offer(:own_label, own) }
+  if labelled is not none { return offer(:label_element, labelled) }
+
   kind = kind_of(element.role)
-  by_label = offer(:own_label, own, element.label is not none)
   by_children = offer(:children, children, kind.is_named_by_children)
   by_title = offer(:title, own, element.title is not none)
   by_placeholder = offer(:placeholder, own, element.placeholder is not none)
-  if (offer(:referenced_label, referenced) else by_label) is some(choice) { return choice }
   if kind == :field {
     by_title else by_placeholder else by_children
   } else {
@@ -192,30 +212,26 @@ fn supply(
   dump: Dump,
   tree: Tree,
   own: [PhraseId?],
-  supplied: [PhraseId?],
   index: Size,
+  left_out: ProofOnly<Size?>,
+  supplied_by: fn(Size) -> PhraseId?,
 ) -> PhraseId? {
-  proved require is_element(dump, tree.ownership, index), supplied.size == dump.elements.size
-  proved require are_own_phrases(phrases.spelled, own, dump)
+  proved require is_element(dump, tree.ownership, index),
+    are_own_phrases(phrases.spelled, own, dump)
+  proved require not is_left_out(tree.ownership, index, left_out)
   proved require every child in tree.children[index] {
-    says(phrases.spelled, supplied[child], supplied_words(dump, tree.ownership, child))
+    says(phrases.spelled, supplied_by(child), supplied_words(dump, tree.ownership, child, left_out))
   }
 
-  claim says(phrases.spelled, result, supplied_words(dump, tree.ownership, index))
+  claim says(phrases.spelled, result, supplied_words(dump, tree.ownership, index, left_out))
   claim (old phrases.spelled).is_prefix_of(phrases.spelled)
 
   element = dump.elements[index]
   if element.label is not none { return own[index] }
 
-  proof children_supply(
-    dump,
-    tree.ownership,
-    phrases.spelled,
-    supplied,
-    index,
-    tree.children[index].size,
-  )
-  parts = speaking_children(dump, tree, index).filter_map(child => supplied[child])
+  spec count = tree.children[index].size
+  proof children_supply(dump, tree.ownership, phrases.spelled, index, count, left_out, supplied_by)
+  parts = speaking_children(dump, tree, index).filter_map(supplied_by)
   if parts.is_empty() and element.title is not none { own[index] } else { phrases.join(parts) }
 }
 
@@ -248,7 +264,7 @@ fn join_references(
 ) -> PhraseId? {
   proved require is_element(dump, ownership, index), supplied.size == dump.elements.size
   proved require every target, phrase in supplied {
-    says(phrases.spelled, phrase, supplied_words(dump, ownership, target))
+    says(phrases.spelled, phrase, supplied_words(dump, ownership, target, none))
   }
 
   claim says(

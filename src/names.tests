@@ -85,3 +85,13 @@ test "a referenced field supplies its children before its title, and never its p
   expect first_name([button, `textbox #r title=Tip`]) == "Tip (referenced label)"
   expect first_name([button, `group #r`, ` textbox placeholder=Hint`]) == "no name"
 }
+
+test "a label inside its target supplies nothing, even its own label" {
+  expect first_name([`button #b`, ` label "A" for=b`]) == "A (children's text)"
+  expect first_name([`button #b`, ` label "A" for=b hidden`]) == "no name"
+}
+
+test "a label element supplies its title, but not what it refers to" {
+  expect first_name([`radio #a`, `label for=a title=Tip labelledby=r`, `text #r "R"`])
+    == "Tip (label element)"
+}

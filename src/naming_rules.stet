@@ -4,6 +4,7 @@ part lemmas/naming_rules
 
 import ./dump { Dump }
 import ./element { Element }
+import ./labels { labels_of }
 import ./names { Source }
 import ./ownership { Ownership }
 import ./phrases { Piece, first_mentions, reached_through }
@@ -21,6 +22,7 @@ pub spec fn source_of(dump: Dump, ownership: Ownership, index: Size) -> Source? 
   element = dump.elements[index]
   if referenced_words(dump, ownership, element.labelled_by).size > 0 { return :referenced_label }
   if element.label is not none { return :own_label }
+  if label_words(dump, ownership, index).size > 0 { return :label_element }
   if is_field_role(element.role) {
     if element.title is not none { return :title }
     if element.placeholder is not none { return :placeholder }
@@ -87,6 +89,8 @@ pub spec fn words(dump: Dump, ownership: Ownership, index: Size) -> [Piece] {
   referenced = referenced_words(dump, ownership, element.labelled_by)
   if referenced.size > 0 { return referenced }
   if element.label is not none { return own_piece(index) }
+  labelled = label_words(dump, ownership, index)
+  if labelled.size > 0 { return labelled }
   if is_field_role(element.role) and has_own_words(element) { return own_piece(index) }
   children = words_of_children(dump, ownership, index, ownership.children_of(index).size)
   if children.size == 0 and element.title is not none { own_piece(index) } else { children }
@@ -115,18 +119,51 @@ pub spec fn referenced_words(dump: Dump, ownership: Ownership, ids: [Text]) -> [
   last = ids.last() else return []
   earlier = referenced_words(dump, ownership, ids[..ids.size - 1])
   target = dump.find(last) else return earlier
-  earlier + reached_through(supplied_words(dump, ownership, target), target)
+  earlier + reached_through(supplied_words(dump, ownership, target, none), target)
+}
+
+// What an element's label elements supply, in line order. Nobody hears a hidden element's name.
+pub spec fn label_words(dump: Dump, ownership: Ownership, index: Size) -> [Piece] {
+  require is_element(dump, ownership, index)
+
+  if dump.is_hidden[index] { return [] }
+  supplied_by_labels(dump, ownership, index, labels_of(dump, ownership, index, dump.elements.size))
+}
+
+// A label supplies what it would to a reference, with its target left out.
+pub spec fn supplied_by_labels(
+  dump: Dump,
+  ownership: Ownership,
+  target: Size,
+  labels: [Size],
+) -> [Piece] {
+  last = labels.last() else return []
+  earlier = supplied_by_labels(dump, ownership, target, labels[..labels.size - 1])
+  if not is_element(dump, ownership, last) { return earlier }
+  earlier + reached_through(supplied_words(dump, ownership, last, target), last)
+}
+
+// Leaving an element out takes all that's inside it too.
+pub spec fn is_left_out(ownership: Ownership, index: Size, left_out: Size?) -> Bool {
+  left_out is some(outer) and is_within(ownership, index, outer)
 }
 
 // A referenced element, hidden or not, supplies its own label, else what its children supply, else
 // its title.
-pub spec fn supplied_words(dump: Dump, ownership: Ownership, index: Size) -> [Piece] {
+pub spec fn supplied_words(
+  dump: Dump,
+  ownership: Ownership,
+  index: Size,
+  left_out: Size?,
+) -> [Piece] {
   require is_element(dump, ownership, index)
   decreases (ownership.height(index), ownership.children_of(index).size + 1)
 
   element = dump.elements[index]
+  if is_left_out(ownership, index, left_out) { return [] }
   if element.label is not none { return own_piece(index) }
-  children = supplied_by_children(dump, ownership, index, ownership.children_of(index).size)
+  count = ownership.children_of(index).size
+  children = supplied_by_children(dump, ownership, index, count, left_out)
   if children.size == 0 and element.title is not none { own_piece(index) } else { children }
 }
 
@@ -136,14 +173,19 @@ pub spec fn supplied_by_children(
   ownership: Ownership,
   index: Size,
   count: Int,
+  left_out: Size?,
 ) -> [Piece] {
   require is_element(dump, ownership, index), 0 <= count <= ownership.children_of(index).size
   decreases (ownership.height(index), count)
 
   if count == 0 { return [] }
   child = ownership.children_of(index)[count - 1]
-  supplied_by_children(dump, ownership, index, count - 1)
-    + if is_heard_in(dump, child, index) { supplied_words(dump, ownership, child) } else { [] }
+  supplied_by_children(dump, ownership, index, count - 1, left_out)
+    + if is_heard_in(dump, child, index) {
+      supplied_words(dump, ownership, child, left_out)
+    } else {
+      []
+    }
 }
 
 // A hidden child only counts inside a parent that's hidden too.
@@ -179,7 +221,7 @@ spec fn refers_to(dump: Dump, ids: [Text], target: Size) -> Bool {
 pub proof fn text_inside_is_heard(dump: Dump, ownership: Ownership, inner: Size, outer: Size) {
   require ownership.places_fairly(dump), is_element(dump, ownership, outer)
   require has_label_in(dump, ownership, inner, outer)
-  claim supplied_words(dump, ownership, outer).size > 0
+  claim supplied_words(dump, ownership, outer, none).size > 0
   claim words(dump, ownership, outer).size > 0
 
   text_rises(dump, ownership, inner, outer)

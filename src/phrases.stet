@@ -24,7 +24,7 @@ pub type Phrases {
   }
 
 // One element's label, title or placeholder as a part of a name. `through` is the referenced
-// element that led to it.
+// element or the label element that led to it.
 pub data Piece { element: Size, through: Size? }
 
 // A phrase is only made from earlier ones.

@@ -64,6 +64,18 @@ test "a title names any role, and a placeholder just a field, with a warning for
   }
 }
 
+test "a label element can name just a field, and six other roles" {
+  for role in "{fields} {other_controls} {content} {containers}".words() {
+    can_be_named = "{fields} button checkbox meter progressbar radio switch".words().has(role)
+    named = "line 2  {role} #a: \"A\" from label element\n"
+    expect printed("label \"A\"\n {role} #a").contains(named) == can_be_named
+
+    output = printed("label \"A\" for=a\n{role} #a")
+    expect output.contains(named) == can_be_named
+    expect output.contains("a label can't name that role") == not can_be_named
+  }
+}
+
 test "a value or a description doesn't name a control" {
   attribute = each(`value="A"`, `description="A"`, "describedby=a")
   expect printed("textbox {attribute}\ntext #a \"A\"")

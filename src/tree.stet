@@ -6,6 +6,7 @@ import ./forest { Ranks, is_forest }
 import ./ownership { Ownership }
 
 pub type Tree {
+  pub readonly parents: List<Size?>,
   // Each element's children, in reading order.
   pub readonly children: List<List<Size>>,
   // All the elements, even hidden ones, with each one ahead of its children.
@@ -13,6 +14,7 @@ pub type Tree {
   spans: List<Span>,
   pub readonly ownership: ProofOnly<Ownership>,
 }
+  claim @parents == @ownership.parents
   claim @children.size == @ownership.parents.size
   claim every index, list in @children { list == @ownership.children_of(index) }
   claim @order == subtrees(@ownership, @ownership.children_of(none))
@@ -66,7 +68,7 @@ pub fn Tree.new(ownership: Ownership) -> Tree {
   order = depth_first(top, children, ownership)
   proof distinct_by_count(order)
   spans = find_spans(order, children, proof_only(ownership))
-  Tree { spans, children, order, ownership: proof_only(ownership) }
+  Tree { parents: ownership.parents, spans, children, order, ownership: proof_only(ownership) }
 }
 
 // Whether `inner` is somewhere below `outer`. This takes the same time at any depth.

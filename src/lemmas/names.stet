@@ -5,23 +5,23 @@ proof fn children_supply(
   dump: Dump,
   ownership: Ownership,
   spelled: [List<Piece>],
-  supplied: [PhraseId?],
   index: Size,
   count: Int,
+  left_out: Size?,
+  supplied_by: fn(Size) -> PhraseId?,
 ) {
-  require is_element(dump, ownership, index), supplied.size == dump.elements.size
-  require 0 <= count <= ownership.children_of(index).size
+  require is_element(dump, ownership, index), 0 <= count <= ownership.children_of(index).size
   require every child in ownership.children_of(index) {
-    says(spelled, supplied[child], supplied_words(dump, ownership, child))
+    says(spelled, supplied_by(child), supplied_words(dump, ownership, child, left_out))
   }
 
   spec heard =
     ownership.children_of(index)[..count].filter(child => is_heard_in(dump, child, index))
-  claim joined(spelled, heard.filter_map(child => supplied[child]))
-    == supplied_by_children(dump, ownership, index, count)
+  claim joined(spelled, heard.filter_map(supplied_by))
+    == supplied_by_children(dump, ownership, index, count, left_out)
 
   if count > 0 {
-    children_supply(dump, ownership, spelled, supplied, index, count - 1)
+    children_supply(dump, ownership, spelled, index, count - 1, left_out, supplied_by)
   }
 }
 

@@ -5,9 +5,10 @@ proof fn children_add_up(dump: Dump, ownership: Ownership, index: Size, count: I
   require is_element(dump, ownership, index), 0 <= count <= ownership.children_of(index).size
 
   spec children = ownership.children_of(index)[..count]
-  claim supplied_by_children(dump, ownership, index, count).has(piece) == any child in children {
-    is_heard_in(dump, child, index) and supplied_words(dump, ownership, child).has(piece)
-  }
+  claim supplied_by_children(dump, ownership, index, count, none).has(piece)
+    == any child in children {
+      is_heard_in(dump, child, index) and supplied_words(dump, ownership, child, none).has(piece)
+    }
 
   claim words_of_children(dump, ownership, index, count).has(piece) == any child in children {
     is_heard_in(dump, child, index) and words(dump, ownership, child).has(piece)
@@ -20,8 +21,9 @@ proof fn text_rises(dump: Dump, ownership: Ownership, inner: Size, outer: Size) 
   require ownership.places_fairly(dump), is_within(ownership, inner, outer)
   require is_element(dump, ownership, inner), is_element(dump, ownership, outer)
   claim if dump.is_hidden[outer] { dump.is_hidden[inner] }
-  claim if is_heard_in(dump, inner, outer) and supplied_words(dump, ownership, inner).size > 0 {
-    supplied_words(dump, ownership, outer).size > 0
+  claim if is_heard_in(dump, inner, outer)
+      and supplied_words(dump, ownership, inner, none).size > 0 {
+    supplied_words(dump, ownership, outer, none).size > 0
   }
 
   claim if is_heard_in(dump, inner, outer) and words(dump, ownership, inner).size > 0 {
@@ -33,7 +35,7 @@ proof fn text_rises(dump: Dump, ownership: Ownership, inner: Size, outer: Size) 
   if inner != outer and ownership.parents[inner] is some(above) {
     prove ownership.children_of(above).has(inner)
     count = ownership.children_of(above).size
-    if supplied_words(dump, ownership, inner).first() is some(piece) {
+    if supplied_words(dump, ownership, inner, none).first() is some(piece) {
       children_add_up(dump, ownership, above, count, piece)
     }
 
@@ -46,13 +48,14 @@ proof fn text_rises(dump: Dump, ownership: Ownership, inner: Size, outer: Size) 
 }
 
 proof fn supplies_from_within(dump: Dump, ownership: Ownership, index: Size, piece: Piece) {
-  require is_element(dump, ownership, index), supplied_words(dump, ownership, index).has(piece)
+  require is_element(dump, ownership, index),
+    supplied_words(dump, ownership, index, none).has(piece)
   claim piece.through is none and has_label_in(dump, ownership, piece.element, index)
   decreases ownership.height(index)
 
   children_add_up(dump, ownership, index, ownership.children_of(index).size, piece)
   prove every child in ownership.children_of(index) {
-    if is_heard_in(dump, child, index) and supplied_words(dump, ownership, child).has(piece) {
+    if is_heard_in(dump, child, index) and supplied_words(dump, ownership, child, none).has(piece) {
       piece.through is none and has_label_in(dump, ownership, piece.element, index)
     }
   } by {
@@ -72,7 +75,7 @@ proof fn references_come_from_targets(dump: Dump, ownership: Ownership, ids: [Te
   if ids.last() is some(last) {
     references_come_from_targets(dump, ownership, ids[..ids.size - 1], piece)
     if dump.find(last) is some(target) {
-      prove every supplied in supplied_words(dump, ownership, target) {
+      prove every supplied in supplied_words(dump, ownership, target, none) {
         supplied.through is none and has_label_in(dump, ownership, supplied.element, target)
       } by {
         supplies_from_within(dump, ownership, target, supplied)
