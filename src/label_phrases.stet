@@ -2,6 +2,7 @@
 part of names
 
 // Joins what these labels supply, as if their target and all that's inside it weren't there.
+// `cover` is the nearest element around the target that has an own label.
 fn join_labels(
   edit phrases: Phrases,
   dump: Dump,
@@ -10,13 +11,17 @@ fn join_labels(
   supplied: [PhraseId?],
   labels: [Size],
   target: Size,
+  cover: Size?,
 ) -> PhraseId? {
   if labels.is_empty() or dump.is_hidden[target] { return none }
 
   var parts = List<PhraseId>(), omission = Omission(target)
   for label in labels {
     if tree.is_inside(label, target) { continue }
-    found = if tree.is_inside(target, label) {
+
+    // Climbing costs a step for each level, so it's kept for labels that have their target's words.
+    is_covered = cover is some(around) and (around == label or tree.is_inside(around, label))
+    found = if tree.is_inside(target, label) and supplied[target] is not none and not is_covered {
       while tree.is_inside(omission.top, label) {
         omission.climb(edit phrases, dump, tree, own, supplied)
       }
@@ -30,6 +35,18 @@ fn join_labels(
   }
 
   phrases.join(parts)
+}
+
+// Returns the nearest element around each one that has an own label, which is supplied in place of
+// all that's inside it.
+fn find_covers(dump: Dump, tree: Tree) -> List<Size?> {
+  var covers = List<Size?>.filled(dump.elements.size, none)
+  for index in tree.order {
+    parent = tree.parents[index] else continue
+    covers[index] = if dump.elements[parent].label is none { covers[parent] } else { parent }
+  }
+
+  covers
 }
 
 // What each element from `target` up to `top` supplies once the target is left out. The labels

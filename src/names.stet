@@ -52,6 +52,7 @@ pub fn Names.new(dump: Dump, tree: Tree) -> Names {
   }
 
   labels = find_labels(dump, tree)
+  covers = find_covers(dump, tree)
 
   // `added` is what each element adds to its parent's text.
   var choices = List<Choice?>.filled(count, none), added = List<PhraseId?>.filled(count, none)
@@ -72,7 +73,7 @@ pub fn Names.new(dump: Dump, tree: Tree) -> Names {
     proof children_come_later(tree, at)
     referenced = join_references(edit phrases, dump, tree.ownership, supplied, index)
     labelled = if referenced is none and dump.elements[index].label is none {
-      join_labels(edit phrases, dump, tree, own, supplied, labels[index], index)
+      join_labels(edit phrases, dump, tree, own, supplied, labels[index], index, covers[index])
     } else {
       none
     }

@@ -92,3 +92,37 @@ check_folded 200000
 check many_with_one_name 400000 0 'print "text #a \"A\" hidden"
   for (i = 0; i < 200000; i++) print "button labelledby=a\ntext labelledby=a"'
 check_folded 0
+
+# Takes the number of names that the last report must get from label elements.
+check_labelled() {
+  found=$(grep -c 'from label element$' out || true)
+  if [ "$found" != "$1" ]; then echo "$found names are from label elements, and not $1"; exit 1; fi
+}
+
+check html_form 600000 0 'for (i = 0; i < 60000; i++) {
+  print "label for=f" i "\n  text \"Field " i "\"\ntextbox #f" i " placeholder=Hint"
+  print "label\n  text \"Country\"\n  combobox\n    option \"France\""
+  print "button title=Close\nlink\n  img alt=Home"
+}'
+check_labelled 120000
+
+check many_labels_for_one 300001 0 'print "textbox #a"
+  for (i = 0; i < 300000; i++) print "label \"w\" for=a"'
+check_labelled 1
+
+# Nested labels mustn't each search for their target, or each walk down to leave it out.
+check deep_labels_around_one 400002 0 'n = 200000
+  for (i = 0; i < n; i++) print "label #l" i " owns=l" (i + 1) "\n  text \"w\""
+  print "button #l" n "\n  text \"Go\""'
+[ "$(grep -c '^    - "w" is text' out)" = 200000 ] || { echo "a word isn't traced"; exit 1; }
+
+check deep_labels_around_silent_targets 400001 0 'n = 200000
+  for (i = 0; i < n; i++) print "label #l" i " for=f" i " owns=l" (i + 1)
+  for (i = 0; i < n; i++) print "  textbox #f" i
+  print "  text \"w\""'
+check_labelled 200000
+
+check deep_labels_with_own_words 400000 0 'n = 200000
+  for (i = 0; i < n; i++) print "label \"w\" #l" i " for=f" i " owns=l" (i + 1)
+  for (i = 0; i < n; i++) print "  button title=Go #f" i'
+check_labelled 200000
