@@ -1,11 +1,17 @@
 // Which element each `label` names.
+part lemmas/labels
+
 import ./dump { Dump }
 import ./ownership { Ownership }
 import ./roles { is_labelable, is_labelable_role }
-import ./tree { Tree, subtree }
+import ./tree { Tree, subtree, subtree_has_the_inside }
 
 // The rule for one label. Only claims use this.
 pub spec fn target_of(dump: Dump, ownership: Ownership, label: Size) -> Size? {
+  claim if result is some(target) {
+    label < dump.elements.size and target < dump.elements.size and target != label
+  }
+
   element = try dump.elements.get(label)
   if element.role != "label" { return none }
   id = element.label_for else return first_labelable(dump, subtree(ownership, label))
@@ -15,7 +21,11 @@ pub spec fn target_of(dump: Dump, ownership: Ownership, label: Size) -> Size? {
 
 // The first of these that's visible, and has a role that a label can name.
 spec fn first_labelable(dump: Dump, indexes: [Size]) -> Size? {
-  claim if result is some(index) { indexes.has(index) and index < dump.elements.size }
+  claim if result is some(index) {
+    indexes.has(index)
+      and index < dump.elements.size
+      and is_labelable_role(dump.elements[index].role)
+  }
 
   first = try indexes.first()
   if dump.is_hidden.get(first) == false and is_labelable_role(dump.elements[first].role) {
@@ -73,6 +83,7 @@ fn find_targets(dump: Dump, tree: Tree) -> List<Size?> {
     }
 
     if not dump.is_hidden[index] and is_labelable(dump.elements[index].role) { next = index }
+    proof next_may_be_inside(dump, tree, at)
     targets[index] = find_target(dump, tree, index, next)
   }
 

@@ -3,9 +3,10 @@ part label_phrases, lemmas/names
 
 import ./dump { Dump }
 import ./element { Element }
-import ./labels { find_labels }
+import ./labels { find_labels, labels_of }
 import ./naming_rules {
-  has_own_words, is_element, is_heard_in, is_left_out, name_words, own_piece, pieces_of,
+  has_own_words, is_cover, is_within, label_words, nothing_to_leave_out, step_up,
+  supplied_by_labels, is_element, is_heard_in, is_left_out, name_words, own_piece, pieces_of,
   referenced_words, source_of, spoken, supplied_by_children, supplied_words, words,
   words_of_children,
 }
@@ -47,8 +48,7 @@ pub fn Names.new(dump: Dump, tree: Tree) -> Names {
     }
 
     proof children_come_later(tree, at)
-    supplied[index] =
-      supply(edit phrases, dump, tree, own, index, proof_only(none), child => supplied[child])
+    supplied[index] = supply(edit phrases, dump, tree, own, supplied, index, none, proof_only(none))
   }
 
   labels = find_labels(dump, tree)
@@ -58,10 +58,7 @@ pub fn Names.new(dump: Dump, tree: Tree) -> Names {
   var choices = List<Choice?>.filled(count, none), added = List<PhraseId?>.filled(count, none)
   for at, index in reverse tree.order {
     invariant are_own_phrases(phrases.spelled, own, dump)
-    invariant every other in 0..count {
-      says(phrases.spelled, supplied[other], supplied_words(dump, tree.ownership, other, none))
-    }
-
+    invariant are_supplied(phrases.spelled, supplied, dump, tree.ownership)
     invariant every other in tree.order[at..] {
       says(phrases.spelled, added[other], words(dump, tree.ownership, other))
     }
@@ -83,7 +80,9 @@ pub fn Names.new(dump: Dump, tree: Tree) -> Names {
     added[index] = added_to_parent(dump.elements[index], choices[index], children)
   }
 
-  Names { phrases, supplied, choices }
+  names = Names { phrases, supplied, choices }
+  proof precedence_follows(names, dump, tree.ownership)
+  names
 }
 
 // A phrase for each element that has a label, a title or a placeholder. Only the first of those is
@@ -111,6 +110,19 @@ spec fn are_own_phrases(spelled: [List<Piece>], own: [PhraseId?], dump: Dump) ->
   own.size == dump.elements.size and every index, element in dump.elements {
     if has_own_words(element) { says(spelled, own[index], own_piece(index)) }
   }
+}
+
+spec fn are_supplied(
+  spelled: [List<Piece>],
+  supplied: [PhraseId?],
+  dump: Dump,
+  ownership: Ownership,
+) -> Bool {
+  ownership.parents.size == dump.elements.size
+    and supplied.size == dump.elements.size
+    and every index, phrase in supplied {
+      says(spelled, phrase, supplied_words(dump, ownership, index, none))
+    }
 }
 
 // A referenced label beats an element's own label, which beats its children's text. Any element
@@ -207,21 +219,33 @@ fn speaking_children(dump: Dump, tree: Tree, index: Size) -> List<Size> {
   tree.children[index].filter(child => dump.is_hidden[index] or not dump.is_hidden[child])
 }
 
+// A child that has a label's target within it, and what it supplies without that.
+data Trimmed { child: Size, phrase: PhraseId? }
+
+fn supplied_by(child: Size, supplied: [PhraseId?], trimmed: Trimmed?) -> PhraseId? {
+  if trimmed is some(rest) and rest.child == child { rest.phrase } else { supplied[child] }
+}
+
 // An element's own label, else what its children supply, else its title.
 fn supply(
   edit phrases: Phrases,
   dump: Dump,
   tree: Tree,
   own: [PhraseId?],
+  supplied: [PhraseId?],
   index: Size,
+  trimmed: Trimmed?,
   left_out: ProofOnly<Size?>,
-  supplied_by: fn(Size) -> PhraseId?,
 ) -> PhraseId? {
-  proved require is_element(dump, tree.ownership, index),
-    are_own_phrases(phrases.spelled, own, dump)
+  proved require is_element(dump, tree.ownership, index), supplied.size == dump.elements.size
+  proved require are_own_phrases(phrases.spelled, own, dump)
   proved require not is_left_out(tree.ownership, index, left_out)
   proved require every child in tree.children[index] {
-    says(phrases.spelled, supplied_by(child), supplied_words(dump, tree.ownership, child, left_out))
+    says(
+      phrases.spelled,
+      supplied_by(child, supplied, trimmed),
+      supplied_words(dump, tree.ownership, child, left_out),
+    )
   }
 
   claim says(phrases.spelled, result, supplied_words(dump, tree.ownership, index, left_out))
@@ -231,8 +255,11 @@ fn supply(
   if element.label is not none { return own[index] }
 
   spec count = tree.children[index].size
-  proof children_supply(dump, tree.ownership, phrases.spelled, index, count, left_out, supplied_by)
-  parts = speaking_children(dump, tree, index).filter_map(supplied_by)
+  proof children_supply(
+    dump, tree.ownership, phrases.spelled, supplied, index, count, trimmed, left_out,
+  )
+  parts =
+    speaking_children(dump, tree, index).filter_map(child => supplied_by(child, supplied, trimmed))
   if parts.is_empty() and element.title is not none { own[index] } else { phrases.join(parts) }
 }
 

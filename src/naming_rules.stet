@@ -1,10 +1,10 @@
 // What each element's name has to be, in terms of the dump alone. Only claims use this. It's a slow
 // and plain account of what names.stet does, so the two mustn't share code.
-part lemmas/naming_rules
+part lemmas/leaving_out, lemmas/naming_rules
 
 import ./dump { Dump }
 import ./element { Element }
-import ./labels { labels_of }
+import ./labels { labels_of, target_of }
 import ./names { Source }
 import ./ownership { Ownership }
 import ./phrases { Piece, first_mentions, reached_through }
@@ -195,19 +195,25 @@ pub spec fn is_heard_in(dump: Dump, child: Size, parent: Size) -> Bool {
 
 // The rest checks the rules themselves, against what would mislead the reader of a report.
 
-spec fn is_within(ownership: Ownership, inner: Size, outer: Size) -> Bool {
+pub spec fn is_within(ownership: Ownership, inner: Size, outer: Size) -> Bool {
   inner == outer or ownership.is_inside(inner, outer)
 }
 
-// Whether `inner` has a label that's visible and is within `outer`, at any depth.
+// Whether `inner` has a label or a title that's visible and is within `outer`, at any depth.
 pub spec fn shows_label_in(dump: Dump, ownership: Ownership, inner: Size, outer: Size) -> Bool {
   has_label_in(dump, ownership, inner, outer) and not dump.is_hidden[inner]
 }
 
-// Whether `inner` has a label and is within `outer`, at any depth, and is only hidden if that is.
+// Whether `inner` has words within `outer` that aren't just a placeholder.
 spec fn has_label_in(dump: Dump, ownership: Ownership, inner: Size, outer: Size) -> Bool {
+  has_words_in(dump, ownership, inner, outer)
+    and (dump.elements[inner].label is not none or dump.elements[inner].title is not none)
+}
+
+// Whether `inner` has words and is within `outer`, at any depth, and is only hidden if that is.
+spec fn has_words_in(dump: Dump, ownership: Ownership, inner: Size, outer: Size) -> Bool {
   is_element(dump, ownership, inner)
-    and dump.elements[inner].label is not none
+    and has_own_words(dump.elements[inner])
     and is_within(ownership, inner, outer)
     and (dump.is_hidden.get(outer) == true or not dump.is_hidden[inner])
 }
@@ -224,11 +230,45 @@ pub proof fn text_inside_is_heard(dump: Dump, ownership: Ownership, inner: Size,
   claim supplied_words(dump, ownership, outer, none).size > 0
   claim words(dump, ownership, outer).size > 0
 
-  text_rises(dump, ownership, inner, outer)
+  text_rises(dump, ownership, inner, outer, none)
 }
 
-// Each part of a name is a label in the source that's reported for it. A part that's traced through
-// a reference is within that reference's target, and hidden text only comes from a hidden target.
+// A visible element is named if one of its labels has text, at any depth, that's outside it.
+pub proof fn label_text_is_heard(
+  dump: Dump,
+  ownership: Ownership,
+  inner: Size,
+  label: Size,
+  target: Size,
+) {
+  require ownership.places_fairly(dump), target_of(dump, ownership, label) == target
+  require has_label_in(dump, ownership, inner, label), not is_within(ownership, inner, target)
+  require not dump.is_hidden[target]
+  claim source_of(dump, ownership, target) is some(:referenced_label | :own_label | :label_element)
+
+  text_rises(dump, ownership, inner, label, target)
+  each_label_counts(
+    dump,
+    ownership,
+    target,
+    labels_of(dump, ownership, target, dump.elements.size),
+    label,
+  )
+}
+
+// A control's own content, such as its value or its options, never passes for its label.
+pub proof fn labels_leave_their_target_out(dump: Dump, ownership: Ownership, index: Size) {
+  require is_element(dump, ownership, index), source_of(dump, ownership, index) == :label_element
+  claim every piece in pieces_of(dump, ownership, index) {
+    piece.element != index and not ownership.is_inside(piece.element, index)
+  } by {
+    words_come_from_within(dump, ownership, index, piece)
+  }
+}
+
+// Each part of a name is in the source that's reported for it. A part that's traced through a
+// referenced element or a label is within that element, is only hidden if that is, and is never a
+// placeholder.
 pub proof fn pieces_come_from_the_source(
   dump: Dump,
   ownership: Ownership,
@@ -236,21 +276,32 @@ pub proof fn pieces_come_from_the_source(
   piece: Piece,
 ) {
   require is_element(dump, ownership, index), pieces_of(dump, ownership, index).has(piece)
-  claim has_label_in(dump, ownership, piece.element, piece.through else index)
+  claim is_where_it_says(dump, ownership, piece, index)
   claim match source_of(dump, ownership, index) {
     some(:referenced_label) =>
       piece.through is some(target) and refers_to(dump, dump.elements[index].labelled_by, target)
-    some(:own_label) => piece == Piece { element: index, through: none }
+    some(:label_element) =>
+      piece.through is some(label) and target_of(dump, ownership, label) == index
+    some(:own_label | :title | :placeholder) => piece == Piece { element: index, through: none }
     else => ownership.children_of(index).any(child => comes_from(dump, ownership, piece, child))
   }
 
-  words_come_from_within(dump, ownership, index, piece)
+  if source_of(dump, ownership, index) != :title {
+    words_come_from_within(dump, ownership, index, piece)
+  }
 }
 
-// Whether a piece is a label within this element, or is supplied to something that's within it.
+spec fn is_where_it_says(dump: Dump, ownership: Ownership, piece: Piece, index: Size) -> Bool {
+  supplier = piece.through else return has_words_in(dump, ownership, piece.element, index)
+  is_element(dump, ownership, supplier) and has_label_in(dump, ownership, piece.element, supplier)
+}
+
+// Whether a piece is from within this element, or is supplied to something that's within it.
 spec fn comes_from(dump: Dump, ownership: Ownership, piece: Piece, index: Size) -> Bool {
   target = piece.through else return is_within(ownership, piece.element, index)
   any inner, element in dump.elements {
-    is_within(ownership, inner, index) and refers_to(dump, element.labelled_by, target)
+    is_within(ownership, inner, index)
+      and (refers_to(dump, element.labelled_by, target)
+        or target_of(dump, ownership, target) == inner)
   }
 }

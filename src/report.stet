@@ -5,11 +5,11 @@ import ./dump { Dump }
 import ./names { Name, Names, Source, is_name_of, source_is_right, text_of }
 import ./naming_rules {
   is_spoken_name, is_traced, nothing_shows_in_unnamed, pieces_have_labels, pieces_of,
-  shows_label_in, source_of, spoken, words,
+  shows_label_in, source_of, spoken, name_words,
 }
 import ./ownership { Ownership }
 import ./phrases { Piece, mentions }
-import ./roles { is_container_role, is_control_role, kind_of }
+import ./roles { is_container_role, is_control_role, is_field_role, kind_of }
 import ./speakers { Speakers }
 import ./speech { announce, quoted }
 import ./transcript_rules {
@@ -42,10 +42,14 @@ pub type Report {
         and source_of(@dump, @tree.ownership, index) is none
     )
   }
-  // Nobody is sent to mend a control that has a label, or has visible text anywhere inside it.
+  // Nobody is sent to mend a control that has a label, or has visible text or a title anywhere
+  // within it, or a field that has a placeholder.
   claim every index in @unnamed { @dump.elements[index].label is none }
   claim every index in @unnamed {
     every inner: Size { not shows_label_in(@dump, @tree.ownership, inner, index) }
+  }
+  claim every index in @unnamed {
+    if is_field_role(@dump.elements[index].role) { @dump.elements[index].placeholder is none }
   }
   claim every warning in @warnings { warning.element < @dump.elements.size }
 

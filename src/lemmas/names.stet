@@ -5,23 +5,29 @@ proof fn children_supply(
   dump: Dump,
   ownership: Ownership,
   spelled: [List<Piece>],
+  supplied: [PhraseId?],
   index: Size,
   count: Int,
+  trimmed: Trimmed?,
   left_out: Size?,
-  supplied_by: fn(Size) -> PhraseId?,
 ) {
-  require is_element(dump, ownership, index), 0 <= count <= ownership.children_of(index).size
+  require is_element(dump, ownership, index), supplied.size == dump.elements.size
+  require 0 <= count <= ownership.children_of(index).size
   require every child in ownership.children_of(index) {
-    says(spelled, supplied_by(child), supplied_words(dump, ownership, child, left_out))
+    says(
+      spelled,
+      supplied_by(child, supplied, trimmed),
+      supplied_words(dump, ownership, child, left_out),
+    )
   }
 
   spec heard =
     ownership.children_of(index)[..count].filter(child => is_heard_in(dump, child, index))
-  claim joined(spelled, heard.filter_map(supplied_by))
+  claim joined(spelled, heard.filter_map(child => supplied_by(child, supplied, trimmed)))
     == supplied_by_children(dump, ownership, index, count, left_out)
 
   if count > 0 {
-    children_supply(dump, ownership, spelled, index, count - 1, left_out, supplied_by)
+    children_supply(dump, ownership, spelled, supplied, index, count - 1, trimmed, left_out)
   }
 }
 
@@ -59,9 +65,18 @@ proof fn references_have_text(names: Names, dump: Dump, ownership: Ownership, id
   }
 }
 
+proof fn precedence_follows(names: Names, dump: Dump, ownership: Ownership) {
+  require names.has_right_words(dump, ownership)
+  claim names.follows_precedence(dump)
+
+  prove every index, element in dump.elements {
+    has_right_source(names.choices[index], element, dump, names.supplied)
+  } by {
+    references_have_text(names, dump, ownership, element.labelled_by)
+  }
+}
+
 pub proof fn source_is_right(names: Names, dump: Dump, ownership: Ownership, index: Size) {
   require names.has_right_words(dump, ownership), index < dump.elements.size
   claim names.source(index) == source_of(dump, ownership, index)
-
-  references_have_text(names, dump, ownership, dump.elements[index].labelled_by)
 }

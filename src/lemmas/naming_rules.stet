@@ -1,29 +1,39 @@
 // Why the rules lose no text, and bring in none from elsewhere.
 part of naming_rules
 
-proof fn children_add_up(dump: Dump, ownership: Ownership, index: Size, count: Int, piece: Piece) {
+proof fn children_add_up(
+  dump: Dump,
+  ownership: Ownership,
+  index: Size,
+  count: Int,
+  piece: Piece,
+  left_out: Size?,
+) {
   require is_element(dump, ownership, index), 0 <= count <= ownership.children_of(index).size
 
   spec children = ownership.children_of(index)[..count]
-  claim supplied_by_children(dump, ownership, index, count, none).has(piece)
+  claim supplied_by_children(dump, ownership, index, count, left_out).has(piece)
     == any child in children {
-      is_heard_in(dump, child, index) and supplied_words(dump, ownership, child, none).has(piece)
+      is_heard_in(dump, child, index)
+        and supplied_words(dump, ownership, child, left_out).has(piece)
     }
 
   claim words_of_children(dump, ownership, index, count).has(piece) == any child in children {
     is_heard_in(dump, child, index) and words(dump, ownership, child).has(piece)
   }
 
-  if count > 0 { children_add_up(dump, ownership, index, count - 1, piece) }
+  if count > 0 {
+    children_add_up(dump, ownership, index, count - 1, piece, left_out)
+  }
 }
 
-proof fn text_rises(dump: Dump, ownership: Ownership, inner: Size, outer: Size) {
+proof fn text_rises(dump: Dump, ownership: Ownership, inner: Size, outer: Size, left_out: Size?) {
   require ownership.places_fairly(dump), is_within(ownership, inner, outer)
   require is_element(dump, ownership, inner), is_element(dump, ownership, outer)
   claim if dump.is_hidden[outer] { dump.is_hidden[inner] }
   claim if is_heard_in(dump, inner, outer)
-      and supplied_words(dump, ownership, inner, none).size > 0 {
-    supplied_words(dump, ownership, outer, none).size > 0
+      and supplied_words(dump, ownership, inner, left_out).size > 0 {
+    supplied_words(dump, ownership, outer, left_out).size > 0
   }
 
   claim if is_heard_in(dump, inner, outer) and words(dump, ownership, inner).size > 0 {
@@ -35,31 +45,50 @@ proof fn text_rises(dump: Dump, ownership: Ownership, inner: Size, outer: Size) 
   if inner != outer and ownership.parents[inner] is some(above) {
     prove ownership.children_of(above).has(inner)
     count = ownership.children_of(above).size
-    if supplied_words(dump, ownership, inner, none).first() is some(piece) {
-      children_add_up(dump, ownership, above, count, piece)
+    if supplied_words(dump, ownership, inner, left_out).first() is some(piece) {
+      children_add_up(dump, ownership, above, count, piece, left_out)
     }
 
     if words(dump, ownership, inner).first() is some(piece) {
-      children_add_up(dump, ownership, above, count, piece)
+      children_add_up(dump, ownership, above, count, piece, left_out)
     }
 
-    text_rises(dump, ownership, above, outer)
+    text_rises(dump, ownership, above, outer, left_out)
   }
 }
 
-proof fn supplies_from_within(dump: Dump, ownership: Ownership, index: Size, piece: Piece) {
+spec fn is_supplied_from(
+  dump: Dump,
+  ownership: Ownership,
+  piece: Piece,
+  index: Size,
+  left_out: Size?,
+) -> Bool {
+  piece.through is none
+    and has_label_in(dump, ownership, piece.element, index)
+    and not is_left_out(ownership, piece.element, left_out)
+}
+
+proof fn supplies_from_within(
+  dump: Dump,
+  ownership: Ownership,
+  index: Size,
+  piece: Piece,
+  left_out: Size?,
+) {
   require is_element(dump, ownership, index),
-    supplied_words(dump, ownership, index, none).has(piece)
-  claim piece.through is none and has_label_in(dump, ownership, piece.element, index)
+    supplied_words(dump, ownership, index, left_out).has(piece)
+  claim is_supplied_from(dump, ownership, piece, index, left_out)
   decreases ownership.height(index)
 
-  children_add_up(dump, ownership, index, ownership.children_of(index).size, piece)
+  children_add_up(dump, ownership, index, ownership.children_of(index).size, piece, left_out)
   prove every child in ownership.children_of(index) {
-    if is_heard_in(dump, child, index) and supplied_words(dump, ownership, child, none).has(piece) {
-      piece.through is none and has_label_in(dump, ownership, piece.element, index)
+    if is_heard_in(dump, child, index)
+        and supplied_words(dump, ownership, child, left_out).has(piece) {
+      is_supplied_from(dump, ownership, piece, index, left_out)
     }
   } by {
-    supplies_from_within(dump, ownership, child, piece)
+    supplies_from_within(dump, ownership, child, piece, left_out)
     inside_a_child(ownership, piece.element, index)
   }
 }
@@ -78,7 +107,49 @@ proof fn references_come_from_targets(dump: Dump, ownership: Ownership, ids: [Te
       prove every supplied in supplied_words(dump, ownership, target, none) {
         supplied.through is none and has_label_in(dump, ownership, supplied.element, target)
       } by {
-        supplies_from_within(dump, ownership, target, supplied)
+        supplies_from_within(dump, ownership, target, supplied, none)
+      }
+    }
+  }
+}
+
+proof fn each_label_counts(
+  dump: Dump,
+  ownership: Ownership,
+  target: Size,
+  labels: [Size],
+  label: Size,
+) {
+  require is_element(dump, ownership, label),
+    supplied_words(dump, ownership, label, target).size > 0
+  claim if labels.has(label) { supplied_by_labels(dump, ownership, target, labels).size > 0 }
+
+  if labels.size > 0 {
+    each_label_counts(dump, ownership, target, labels[..labels.size - 1], label)
+  }
+}
+
+proof fn labels_supply_from_within(
+  dump: Dump,
+  ownership: Ownership,
+  target: Size,
+  labels: [Size],
+  piece: Piece,
+) {
+  claim if supplied_by_labels(dump, ownership, target, labels).has(piece) {
+    piece.through is some(label)
+      and labels.has(label)
+      and has_label_in(dump, ownership, piece.element, label)
+      and not is_within(ownership, piece.element, target)
+  }
+
+  if labels.last() is some(last) {
+    labels_supply_from_within(dump, ownership, target, labels[..labels.size - 1], piece)
+    if is_element(dump, ownership, last) {
+      prove every supplied in supplied_words(dump, ownership, last, target) {
+        is_supplied_from(dump, ownership, supplied, last, target)
+      } by {
+        supplies_from_within(dump, ownership, last, supplied, target)
       }
     }
   }
@@ -88,21 +159,27 @@ proof fn words_come_from_within(dump: Dump, ownership: Ownership, index: Size, p
   require is_element(dump, ownership, index), words(dump, ownership, index).has(piece)
 
   spec ids = dump.elements[index].labelled_by
-  claim has_label_in(dump, ownership, piece.element, piece.through else index)
+  claim is_where_it_says(dump, ownership, piece, index)
   claim comes_from(dump, ownership, piece, index)
   claim if referenced_words(dump, ownership, ids).size > 0 {
     piece.through is some(target) and refers_to(dump, ids, target)
-  } else if dump.elements[index].label is none {
+  } else if source_of(dump, ownership, index) == :label_element {
+    piece.through is some(label)
+      and target_of(dump, ownership, label) == index
+      and not is_within(ownership, piece.element, index)
+  } else if source_of(dump, ownership, index) == :children {
     ownership.children_of(index).any(child => comes_from(dump, ownership, piece, child))
   }
 
   decreases ownership.height(index)
 
   references_come_from_targets(dump, ownership, ids, piece)
-  children_add_up(dump, ownership, index, ownership.children_of(index).size, piece)
+  labels = labels_of(dump, ownership, index, dump.elements.size)
+  labels_supply_from_within(dump, ownership, index, labels, piece)
+  children_add_up(dump, ownership, index, ownership.children_of(index).size, piece, none)
   prove every child in ownership.children_of(index) {
     if is_heard_in(dump, child, index) and words(dump, ownership, child).has(piece) {
-      has_label_in(dump, ownership, piece.element, piece.through else index)
+      is_where_it_says(dump, ownership, piece, index)
         and comes_from(dump, ownership, piece, child)
         and comes_from(dump, ownership, piece, index)
     }
@@ -127,11 +204,12 @@ pub proof fn nothing_shows_in_unnamed(dump: Dump, ownership: Ownership, index: S
   }
 }
 
-// Each part of a name has a label to print, and lines to trace it to.
+// Each part of a name has words to print, and lines to trace it to.
 pub proof fn pieces_have_labels(dump: Dump, ownership: Ownership, index: Size) {
   require is_element(dump, ownership, index)
   claim every piece in pieces_of(dump, ownership, index) {
-    dump.elements.get(piece.element)?.label is not none
+    piece.element < dump.elements.size
+      and has_own_words(dump.elements[piece.element])
       and (piece.through else index) < dump.elements.size
   } by {
     pieces_come_from_the_source(dump, ownership, index, piece)

@@ -96,7 +96,7 @@ pub proof fn inside_a_child(ownership: Ownership, inner: Size, outer: Size) {
   }
 }
 
-proof fn subtree_has_the_inside(ownership: Ownership, inner: Size, outer: Size) {
+pub proof fn subtree_has_the_inside(ownership: Ownership, inner: Size, outer: Size) {
   require inner < ownership.parents.size
   claim subtree(ownership, outer).has(inner)
     == (inner == outer or ownership.is_inside(inner, outer))
