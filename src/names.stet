@@ -5,10 +5,9 @@ import ./dump { Dump }
 import ./element { Element }
 import ./labels { find_labels, labels_of }
 import ./naming_rules {
-  has_own_words, is_cover, is_within, label_words, nothing_to_leave_out, step_up,
-  supplied_by_labels, is_element, is_heard_in, is_left_out, name_words, own_piece, pieces_of,
-  referenced_words, source_of, spoken, supplied_by_children, supplied_words, words,
-  words_of_children,
+  has_own_words, is_cover, is_element, is_heard_in, is_left_out, is_within, label_words, name_words,
+  nothing_to_leave_out, own_piece, pieces_of, referenced_words, source_of, spoken, step_up,
+  supplied_by_children, supplied_by_labels, supplied_words, words, words_of_children,
 }
 import ./ownership { Ownership }
 import ./phrases { PhraseId, Phrases, Piece, joined, joined_stays, says }
@@ -94,9 +93,6 @@ fn own_phrases(edit phrases: Phrases, dump: Dump) -> List<PhraseId?> {
   var own = List<PhraseId?>.filled(dump.elements.size, none)
   for index, element in dump.elements {
     invariant every later in index..dump.elements.size { not phrases.has_label(later) }
-    invariant every done in 0..index {
-      if has_own_words(dump.elements[done]) { says(phrases.spelled, own[done], own_piece(done)) }
-    }
 
     if element.label is not none or element.title is not none or element.placeholder is not none {
       own[index] = phrases.label(index)
@@ -204,7 +200,7 @@ fn offer(source: Source, phrase: PhraseId?, applies: Bool = true) -> Choice? {
   if applies { Choice { source, phrase: try phrase } } else { none }
 }
 
-// A container isn't named by its children's text, but passes it up, and in place of its title.
+// A container isn't named by its children's text, but passes that up in place of its title.
 fn added_to_parent(element: Element, choice: Choice?, children: PhraseId?) -> PhraseId? {
   name = choice else return children
   is_container = not kind_of(element.role).is_named_by_children
@@ -212,7 +208,7 @@ fn added_to_parent(element: Element, choice: Choice?, children: PhraseId?) -> Ph
 }
 
 // A visible element's hidden children add nothing to its text. A hidden element is only ever heard
-// as a referenced label, and then all that's in it counts.
+// through a reference or a label, and then all that's in it counts.
 fn speaking_children(dump: Dump, tree: Tree, index: Size) -> List<Size> {
   claim result == tree.children[index].filter(child => is_heard_in(dump, child, index))
 
@@ -332,8 +328,6 @@ pub fn Names.name(self, dump: Dump, index: Size) -> Name? {
   claim if result is some(name) { name.text == spoken(dump, name.pieces) }
   claim every ownership: Ownership {
     if @has_right_words(dump, ownership) { is_name_of(result, dump, ownership, index) }
-  } by {
-    source_is_right(self, dump, ownership, index)
   }
 
   claim terminates

@@ -2,10 +2,10 @@
 part lemmas/report
 
 import ./dump { Dump }
-import ./names { Name, Names, Source, is_name_of, source_is_right, text_of }
+import ./names { Name, Names, Source, is_name_of, text_of }
 import ./naming_rules {
-  is_spoken_name, is_traced, nothing_shows_in_unnamed, pieces_have_labels, pieces_of,
-  shows_label_in, source_of, spoken, name_words,
+  is_spoken_name, is_traced, name_words, nothing_shows_in_unnamed, pieces_have_labels, pieces_of,
+  shows_label_in, source_of, spoken,
 }
 import ./ownership { Ownership }
 import ./phrases { Piece, mentions }
@@ -63,12 +63,6 @@ pub fn Report.new(take dump: Dump) -> Report {
   names = Names(dump, tree)
   reading_order = tree.reading_order(dump)
   unnamed = reading_order.filter(index => is_unnamed_control(dump, names, index))
-  prove every index in 0..dump.elements.size {
-    names.source(index) == source_of(dump, ownership, index)
-  } by {
-    source_is_right(names, dump, ownership, index)
-  }
-
   prove every index in unnamed {
     every inner: Size { not shows_label_in(dump, ownership, inner, index) }
   } by {
@@ -244,7 +238,6 @@ fn Report.has_name_to_trace(self, index: Size) -> Bool {
   require index < @dump.elements.size
   claim result == is_traced(@dump, @tree.ownership, index)
 
-  proof source_is_right(@names, @dump, @tree.ownership, index)
   source = @names.source(index) else return false
   source != :own_label or @dump.elements[index].role != "text"
 }

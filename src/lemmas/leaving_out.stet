@@ -140,6 +140,7 @@ pub proof fn nothing_to_leave_out(
     if is_within(ownership, around, target) { ancestors_nest(ownership, around, target, target) }
     unchanged_above(dump, ownership, target, around, label)
   } else {
+    // The target supplies nothing, so leaving it out changes nothing even there.
     unchanged_above(dump, ownership, target, target, label)
   }
 }

@@ -75,8 +75,3 @@ proof fn precedence_follows(names: Names, dump: Dump, ownership: Ownership) {
     references_have_text(names, dump, ownership, element.labelled_by)
   }
 }
-
-pub proof fn source_is_right(names: Names, dump: Dump, ownership: Ownership, index: Size) {
-  require names.has_right_words(dump, ownership), index < dump.elements.size
-  claim names.source(index) == source_of(dump, ownership, index)
-}

@@ -60,7 +60,4 @@ proof fn speakers_are_right(report: Report, at: Size, speakers: Speakers) {
 
   finds_last_speaker(dump, ownership, order, at, order[at])
   prove mentions(pieces, name_words(dump, ownership, order[at])[0].element)
-  prove every other in 0..order.size {
-    if speakers.has_all(other, pieces) { speakers.has(other, pieces[0].element) }
-  }
 }
