@@ -55,9 +55,10 @@ Unnamed controls (1)
   line 8   button #close
 ```
 
-A last section of warnings appears if a reference or a link had no effect, an id is repeated, a role
-or an attribute is unknown, or a field is named in a way that a browser wouldn't accept. Warnings
-don't change the exit code. A hidden element's role and references aren't checked.
+A last section of warnings appears if a reference, a `for` or a link had no effect, an id is
+repeated, a role or an attribute is unknown, a control is named only by its title or placeholder, or
+a field is named in a way that a browser wouldn't accept. Warnings don't change the exit code. A
+hidden element's role, name, references and `for` aren't checked.
 
 ## The dump
 A dump is UTF-8, with one element on each line, indented under its parent by spaces or tabs. Blank
@@ -68,6 +69,9 @@ role, or `text` for plain text, and then any of these:
 |-|-|
 | `#save` or `id=save` | Its id |
 | `"Save"` or `label="Save"` | Its own label, or a text's words. The escapes are `\"`, `\\`, `\n` and `\t` |
+| `alt="Home"` | Its own label, if it has no other |
+| `title="Close"`, `placeholder="Search"` | Words that may name it, and are otherwise read as a state |
+| `for=email` | On a `label`, the one element that it names |
 | `labelledby=a,b` or `labelledby="a b"` | The elements that label it |
 | `owns=a,b` | Elements to read after its own children, and not where they're written |
 | `hidden` | Hiding it, and all that's indented under it |
@@ -75,17 +79,45 @@ role, or `text` for plain text, and then any of these:
 
 Roles and attributes can be in either case, and an attribute can start with `aria-`. Ids have to
 match exactly. An unquoted labelledby or owns list can't end in a comma, so a dump with
-`labelledby=a, b` is refused.
+`labelledby=a, b` is refused. So is one with a bare `for`, `alt`, `title` or `placeholder`.
 
 The controls are button, checkbox, combobox, link, listbox, menuitem, menuitemcheckbox,
-menuitemradio, option, radio, searchbox, slider, spinbutton, switch, tab, textbox and treeitem.
+menuitemradio, option, radio, searchbox, slider, spinbutton, switch, tab, textbox and treeitem. Of
+those, the fields are combobox, listbox, searchbox, slider, spinbutton and textbox.
 
-A name comes from the first of these that has any text: the referenced labels, the element's own
-label, and its children. A referenced element supplies its own label or its children's text, even if
-it's hidden.
+## Names
+A name comes from the first of these sources that has something to say:
+
+| Source | Its words |
+|-|-|
+| `referenced label` | What the elements in its labelledby supply |
+| `own label` | Its label, or else its alt |
+| `label element` | What the labels that have it as their target supply, in line order |
+| `children's text` | Its children's names. A container skips this source |
+| `title` | Its title |
+
+For a field, the order after `label element` is `title`, `placeholder` and `children's text`.
+
+A referenced element, even a hidden one, supplies its own label, else what its children supply, else
+its title. It never supplies its placeholder or its label elements.
+
+A `label` can name a field, button, checkbox, meter, progressbar, radio or switch. With `for`, its
+target is the element with that id, if that has such a role. Without it, its target is the first
+visible element inside it that has one, once ownership links are followed. A label supplies what it
+would to a reference, as if its target and all that's inside the target weren't there.
+
+Each part of a name is traced, unless the name is the element's own label, title or placeholder:
+
+```
+line 3  textbox #email: "Email" from label element
+  - "Email" is text on line 2, inside label on line 1
+line 4  link: "Home" from children's text
+  - "Home" is the title of img on line 5
+```
 
 A label of only spaces and zero-width, control or private-use characters, such as an icon font's
 glyphs, is no label. A label with any other character, even "×" or an emoji, is kept, glyphs and all.
+The same goes for an alt, a title or a placeholder in a name.
 
 A text isn't read again if every part of its name is in the name shown by one control, heading, cell,
 header, tooltip or text around it. It's shown as `(text read with line N)`, for the nearest of those.
@@ -101,16 +133,19 @@ Proved, for every dump that's been parsed:
   or is indented under a hidden one, whatever the ownership links say. An element comes first, then
   its own children, and then what it owns, in the order of its links. Just the links that NOTES.md
   allows are followed.
-- **Names.** A name's source and its words are those of the first of these that has any text: the
-  referenced labels, the element's own label, and, unless it's a container, its children. A
-  referenced element, hidden or not, supplies its own label or else its children's text. No element
-  is heard twice in one name.
+- **Names.** A name's source and its words are those of the first source that has any, in the order
+  above. A referenced element, hidden or not, supplies its own label, else what its children supply,
+  else its title. No element is heard twice in one name.
+- **Label elements.** Each label has the target, and supplies the words, that are described above. A
+  name from label elements never has a part from the element that it names, or from inside it. A
+  visible element is always named if one of its labels has visible text that's outside it.
 - **Traces.** Every visible element's name is listed with its source, apart from a text's own words.
-  Unless it's an own label, each of its parts is traced, in order, to the element whose label it is.
-  That element is within the source that's reported, or is supplied by a reference from within it.
+  Unless it's an own label, a title or a placeholder, each of its parts is traced, in order, to the
+  element whose words it is. That element is within the source that's reported, or is supplied by a
+  reference or a label element to something within it.
 - **Unnamed controls.** The controls are exactly the 17 roles above. The unnamed list has exactly the
-  visible controls that have no name, and never one that has a label, or visible text at any depth
-  inside it.
+  visible controls that no source names. It never has a field with a placeholder, or a control with
+  an own label, a title, or visible text at any depth inside it.
 - **Exit codes.** Once the report has been written, the exit code is 0 if the unnamed list is empty,
   and 1 if it isn't. It's 3 just if writing fails, and input that gets no report exits with 2.
 - **The transcript.** Each visible element has exactly one entry, in reading order. A text that's
@@ -121,25 +156,28 @@ Proved, for every dump that's been parsed:
 
 It's also proved that parsing, following links, working out names and writing the report always end,
 however the references circle, and never panic. The names and the transcript are proved against the
-plain rules in src/naming_rules.stet and src/transcript_rules.stet.
+plain rules in src/naming_rules.stet, src/transcript_rules.stet and the top of src/labels.stet.
 
 The proofs stop at the text on either side. These are only tested:
 - Reading the input and its format: which dumps are refused, where a line ends, which lines are blank
-  or comments, what a line says, which labels have nothing to say, and which parent a line's
-  indentation gives it.
+  or comments, what a line says, when an alt is the own label, which words have nothing to say, and
+  which parent a line's indentation gives it.
 - The wording of the report: turning an entry, a source, a trace or the unnamed list into printed
-  rows, with their line numbers, quotes and states, and the headings above them.
+  rows, with their line numbers, quotes and states, and the headings above them. That includes
+  calling a part a title or a placeholder, and leaving a name's source out of the states.
 - The warnings, the escaping of other control characters, the command line, and the exit code 141.
 
 Whole reports, up to the warnings, are compared with a slow model on generated dumps. Their
 transcripts are also checked for a text that's repeated or lost. Every role is tried by name, and
 every character as a label.
 
-Time and memory aren't proved. A dump of 600,000 elements takes a second or two, even if its
-ownership links form one long circle. Nesting has no limit, but each control spells out all that's
-inside it, so deeply nested controls take quadratic time:
+Time and memory aren't proved. A dump of 600,000 elements takes a second or two, even if it's a form
+full of labels, or its ownership links form one long circle. Nesting has no limit, but each control
+spells out all that's inside it, so deeply nested controls take quadratic time:
 - 20,000 nested buttons that each hold a reference take about 30 seconds.
 - 2,000 that each hold a word give a report of two million lines. The names around a text are kept
   in memory, so 6,000 take 10 seconds and 200 MB.
 - 20,000 that are named by two labels in turn, and each hold a text that's named by both, take about
   6 seconds, since each text is compared with half of the buttons around it.
+- 10,000 around one text, inside 10,000 nested labels that each name a different one, take about 4
+  seconds, since each is left out of every level between it and its label.
