@@ -42,7 +42,7 @@ None.
 - A child adds its own name to its parent's text, from any source. A container adds its title only
   if its children add nothing.
 - Besides controls, only text, headings, cells, headers and tooltips are named by their children.
-- An element may refer to itself, which supplies its own label or its children's text.
+- An element may refer to itself, and supplies what it would to any other reference.
 - No element is heard twice in one name. The parts of a name are joined by single spaces.
 - Runs of spaces in a label become one.
 - Values and descriptions never become part of a name, and only a field's placeholder does.
