@@ -1,7 +1,8 @@
 # Notes
 
 ## Open questions about the spec
-None.
+- Should a text still be read with a line whose name `--max-words` has cut it out of? The ticket for
+  that option doesn't say. Rule 7 says no, so the text shows its whole name on its own line.
 
 ## Rules that must always hold
 1. Every visible element is read exactly once, whatever the ownership links say.
@@ -15,6 +16,10 @@ None.
    is in the name that line N shows.
 8. Every visible element has exactly one line in the transcript.
 9. A name whose source is `label element` never has a part from inside the element that it names.
+10. A name is only shortened under `--max-words N`. It then shows exactly the first N words of the
+    whole name, and its count is exactly the rest.
+11. For any N that's accepted, the name sources, the unnamed controls, the warnings and the exit code
+    are as they are without `--max-words`.
 
 ## Other rules
 - Dumps have the format that README.md defines. A browser's or a platform's own dump has to be
@@ -52,6 +57,10 @@ None.
   read in full. An image or an unknown role counts as a container.
 - A text that's shown as read with another line shows no name, so nothing is read with it in turn.
 - A text that has both its own words and a labelledby is judged by its name, like any other.
+- A shortened name only shows the parts that it has every word of. A text with any other part is read
+  with a line further out that shows them all, or else shows its whole name.
+- For `--max-words`, any Unicode space separates words, even a no-break or an ideographic one. An
+  icon font's glyph or a zero-width character that stands between spaces is a word.
 - An element with nothing to say is shown as `(silent …)`.
 - Plain text isn't listed as its own name's source.
 - A state that's false is silent, apart from checked, pressed, selected and expanded. References
