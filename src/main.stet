@@ -38,7 +38,7 @@ fn main() -> u8 {
   }
 
   report = Report(dump)
-  io.with_stdout(add => report.write(line => add(with_line_feed(line)))) catch e {
+  io.with_stdout(add => report.write(none, line => add(with_line_feed(line)))) catch e {
     return complain(exit_output_lost, "the output is incomplete: {e}")
   }
 

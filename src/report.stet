@@ -10,6 +10,7 @@ import ./naming_rules {
 import ./ownership { Ownership }
 import ./phrases { Piece, mentions }
 import ./roles { is_container_role, is_control_role, is_field_role, kind_of }
+import ./shortening { MaxWords, ShownName, shortened, whole_pieces, word_limit }
 import ./speakers { Speakers }
 import ./speech { announce, quoted }
 import ./transcript_rules {
@@ -78,12 +79,12 @@ fn is_unnamed_control(dump: Dump, names: Names, index: Size) -> Bool {
 }
 
 // Passes the report to `print` a line at a time, since it can be far longer than the dump.
-pub fn Report.write<E>(self, print: fn(Str) fails E) fails E {
+pub fn Report.write<E>(self, max_words: MaxWords?, print: fn(Str) fails E) fails E {
   claim if succeeds {
     Report.write_transcript.calls.size == 1 and Report.write_sources.calls.size == 1
   }
 
-  @write_transcript(print)
+  @write_transcript(max_words, print)
   @write_sources(print)
   print("")
   print("Unnamed controls ({@unnamed.size})")
@@ -97,12 +98,12 @@ pub fn Report.write<E>(self, print: fn(Str) fails E) fails E {
 
 // The whole report at once. The command's `print` waits for its reader, so it's here that writing a
 // report is proved to end, and not to panic.
-pub fn Report.whole_text(self) -> Text {
+pub fn Report.whole_text(self, max_words: MaxWords?) -> Text {
   claim terminates
   claim never panics
 
   var output = ""
-  @write(line => output.add(with_line_feed(line)))
+  @write(max_words, line => output.add(with_line_feed(line)))
   output
 }
 
@@ -114,9 +115,9 @@ pub fn with_line_feed(line: Str) -> Text {
 }
 
 // What the transcript has for one element.
-type Entry = announced(name: Text?, source: Source?) | read_with_line(Int)
+type Entry = announced(name: ShownName?, source: Source?) | read_with_line(Int)
 
-fn Report.write_transcript<E>(self, print: fn(Str) fails E) fails E {
+fn Report.write_transcript<E>(self, max_words: MaxWords?, print: fn(Str) fails E) fails E {
   // Each visible element has exactly one entry, in reading order, and it's the right one.
   claim before Report.write_entry(_, index, entry, _) {
     @reading_order.get(Report.write_entry.calls.size) == index
@@ -132,12 +133,12 @@ fn Report.write_transcript<E>(self, print: fn(Str) fails E) fails E {
     invariant Report.write_entry.calls.size == at
     invariant @has_speakers_before(at, speakers)
 
-    @write_entry(index, @next_entry(at, edit speakers), print)
+    @write_entry(index, @next_entry(at, max_words, edit speakers), print)
   }
 }
 
 // A screen reader doesn't repeat text that it has just said in the name of an element around it.
-fn Report.next_entry(self, at: Size, edit speakers: Speakers) -> Entry {
+fn Report.next_entry(self, at: Size, max_words: MaxWords?, edit speakers: Speakers) -> Entry {
   proved require at < @reading_order.size, @has_speakers_before(at, speakers)
   claim @is_right_entry(at, result)
   claim @has_speakers_before(at + 1, speakers)
@@ -149,9 +150,11 @@ fn Report.next_entry(self, at: Size, edit speakers: Speakers) -> Entry {
   proof no_text_is_lost(@dump, @tree.ownership, @reading_order, at)
   name = @names.name(@dump, index) else return :announced(none, none)
   prove is_name_of(name, @dump, @tree.ownership, index)
+  limit = word_limit(role, max_words)
+  shown = shortened(name.text, limit)
 
   // A container is read through, even where its label is inside it.
-  if not kind_of(role).is_named_by_children { return :announced(name.text, name.source) }
+  if not kind_of(role).is_named_by_children { return :announced(shown, name.source) }
 
   // Elements are read from the outside in, so the last line around a text is the nearest.
   speakers.drop_closed(name.pieces, other => @is_around(other, at))
@@ -161,8 +164,9 @@ fn Report.next_entry(self, at: Size, edit speakers: Speakers) -> Entry {
     return :read_with_line(@dump.elements[@reading_order[around]].line)
   }
 
-  speakers.add(at, name.pieces)
-  :announced(name.text, name.source)
+  // A text would be lost if it were read with a line that has left out some of its words.
+  speakers.add(at, whole_pieces(@dump, name.pieces, limit))
+  :announced(shown, name.source)
 }
 
 fn Report.is_around(self, outer: Size, inner: Size) -> Bool {
@@ -178,7 +182,7 @@ spec fn Report.is_right_entry(self, at: Size, entry: Entry) -> Bool {
   match entry {
     :read_with_line(line) => other is some(around) and line == @line_at(around)
     :announced(name, source) => other is none
-      and is_spoken_name(name, @dump, @tree.ownership, @reading_order[at])
+      and is_spoken_name(name?.text, @dump, @tree.ownership, @reading_order[at])
       and source == source_of(@dump, @tree.ownership, @reading_order[at])
   }
 }

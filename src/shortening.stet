@@ -1,4 +1,7 @@
 // How much of a name the transcript shows under --max-words.
+import ./dump { Dump }
+import ./names { text_of }
+import ./phrases { Piece }
 
 pub type MaxWords = Int where 1 <= it <= 1000
 
@@ -15,4 +18,15 @@ pub fn shortened(name: Str, limit: MaxWords?) -> ShownName {
   words = name.split(' ').list()
   if words.size <= kept { return ShownName { text: name } }
   ShownName { text: words[..kept].join(" "), words_left_out: words.size - kept }
+}
+
+// The parts of a name that keep all their words when it's shortened.
+pub fn whole_pieces(dump: Dump, pieces: [Piece], limit: MaxWords?) -> [Piece] {
+  var room: Int = limit else return pieces
+  for at, piece in pieces {
+    room -= text_of(dump, piece).split(' ').count()
+    if room < 0 { return pieces[..at] }
+  }
+
+  pieces
 }

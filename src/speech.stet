@@ -2,11 +2,12 @@
 import ./element { Element, State }
 import ./names { Source }
 import ./roles { kind_of }
+import ./shortening { ShownName }
 
-pub fn announce(element: Element, name: Str?, source: Source? = none) -> Text {
+pub fn announce(element: Element, name: ShownName?, source: Source? = none) -> Text {
   var parts = List<Text>()
-  if name is some(text) {
-    parts.push(quoted(text))
+  if name is some(shown) {
+    parts.push(quoted_with_count(shown))
   } else if kind_of(element.role).is_control {
     parts.push("(unnamed)")
   }
@@ -14,6 +15,12 @@ pub fn announce(element: Element, name: Str?, source: Source? = none) -> Text {
   if element.role is not "text" | "generic" | "none" | "presentation" { parts.push(element.role) }
   parts.append(element.states.filter_map(state => spoken_state(state, source)))
   if parts.is_empty() { "(silent {element.role})" } else { parts.join(", ") }
+}
+
+fn quoted_with_count(name: ShownName) -> Text {
+  if name.words_left_out == 0 { return quoted(name.text) }
+  noun = if name.words_left_out == 1 { "word" } else { "words" }
+  "{quoted(name.text)} (+{name.words_left_out} {noun})"
 }
 
 pub fn quoted(text: Str) -> Text { `"` + text.replace(`\`, `\\`).replace(`"`, `\"`) + `"` }

@@ -2,13 +2,21 @@ import ./element { parse_element }
 
 fn said(line: Str) -> Text {
   element = parse_element(line, 1)
-  announce(element, element.label)
+  announce(element, element.label.map(text => ShownName { text }))
 }
 
 test "the name comes first, then the role and the states" {
   expect said(`heading level=2 "A \"b\" \\"`) == `"A \"b\" \\", heading, level 2`
   expect said(`textbox "A" required value=true describedby=hint`)
     == `"A", textbox, required, value "true"`
+}
+
+test "the count of the words left out follows the closing quote" {
+  button = parse_element("button disabled", 1)
+  expect announce(button, ShownName { text: `"A"`, words_left_out: 1 })
+    == `"\"A\"" (+1 word), button, disabled`
+  expect announce(button, ShownName { text: "A", words_left_out: 1200 })
+    == `"A" (+1200 words), button, disabled`
 }
 
 test "only a control is called unnamed" {
