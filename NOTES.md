@@ -61,6 +61,7 @@
   with a line further out that shows them all, or else shows its whole name.
 - For `--max-words`, any Unicode space separates words, even a no-break or an ideographic one. An
   icon font's glyph or a zero-width character that stands between spaces is a word.
+- If `--max-words` is repeated, the last one counts, and each has to have a valid N.
 - An element with nothing to say is shown as `(silent …)`.
 - Plain text isn't listed as its own name's source.
 - A state that's false is silent, apart from checked, pressed, selected and expanded. References

@@ -1,15 +1,22 @@
-// axread [FILE]
+// axread [--max-words N] [FILE]
 import cli
 import io
 import system
 import ./dump { parse_dump }
 import ./report { Report, printable, with_line_feed }
+import ./shortening { MaxWords }
 
 // Prints what a screen reader would encounter in an indented dump of interface elements.
 // Reads standard input if FILE is - or is left out. Exits with 1 if a control is unnamed.
-data Options { file: cli.FileOrDash? }
+data Options {
+  file: cli.FileOrDash?,
+  // Shortens long names in the transcript, apart from plain text.
+  // A name written without spaces, as in Japanese, is one word.
+  // N is the number of words to show
+  max_words: List<MaxWords>,
+}
 
-Options is cli.Cli { file as "FILE" }
+Options is cli.Cli { file as "FILE", max_words as "--max-words N" }
 
 const exit_unnamed_controls: u8 = 1
 const exit_bad_input: u8 = 2
@@ -37,8 +44,10 @@ fn main() -> u8 {
     return complain(exit_bad_input, "line {e.line}: {e.message}")
   }
 
+  // The option is a list so that a bad value is refused even if a good one follows it.
+  max_words = options.max_words.last()
   report = Report(dump)
-  io.with_stdout(add => report.write(none, line => add(with_line_feed(line)))) catch e {
+  io.with_stdout(add => report.write(max_words, line => add(with_line_feed(line)))) catch e {
     return complain(exit_output_lost, "the output is incomplete: {e}")
   }
 
