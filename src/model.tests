@@ -2,12 +2,14 @@
 import random
 import tasks
 import ./helpers { printed }
+import ./shortening { MaxWords }
 
 // With so few ids, references often clash, dangle and circle.
 type Id = a | b | c | d
 type Role = button | textbox | text | group | label | meter
 type Label = absent | blank | glyph | words
 type Small = Int where 0 <= it <= 3
+type FewWords = Int where 1 <= it <= 4
 
 data Row {
   depth: Small,
@@ -33,13 +35,18 @@ fn depth(rows: [Row], at: Int) -> Int {
 }
 
 // Each word is a letter for its attribute and the number of its line, so a name shows where each of
-// its words came from.
+// its words came from. An alt and a title have two words, so that a name can be cut inside a part.
+fn words_for(letter: Str, at: Int) -> Text {
+  word = "{letter}{at + 1}"
+  if letter is "a" | "t" { "{word} {word}-more" } else { word }
+}
+
 fn value_of(label: Label, letter: Str, at: Int) -> Text? {
   match label {
     :absent => none
     :blank => " "
     :glyph => "\u{f00d} \u{7}"
-    :words => "{letter}{at + 1}"
+    :words => words_for(letter, at)
   }
 }
 
@@ -51,7 +58,8 @@ fn states_of(row: Row, at: Int) -> List<(Text, Text)> {
 }
 
 fn own_label(row: Row, at: Int) -> Text? {
-  if row.label == :words { "w{at + 1}" } else if row.alt == :words { "a{at + 1}" } else { none }
+  if row.label == :words { return words_for("w", at) }
+  if row.alt == :words { words_for("a", at) } else { none }
 }
 
 fn written(rows: [Row]) -> Text {
@@ -107,7 +115,7 @@ fn Model.subtree(self, at: Int) -> List<Int> {
 data Word { row: Int, text: Text, reference: Int? = none }
 
 fn word_of(label: Label, letter: Str, at: Int) -> List<Word> {
-  if label == :words { [Word { row: at, text: "{letter}{at + 1}" }] } else { [] }
+  if label == :words { [Word { row: at, text: words_for(letter, at) }] } else { [] }
 }
 
 // The text of a referenced row or a label, as if the rows in `gone` weren't there.
@@ -198,13 +206,28 @@ fn Model.speakers_around(self, at: Int) -> List<Int> {
   })
 }
 
+fn split_up(parts: [Word]) -> List<Text> {
+  parts.flat_map(part => part.text.words().map(word => "{word}"))
+}
+
+// The words of a row's name that the transcript shows, and how many it leaves out.
+fn Model.shown(self, at: Int, max_words: MaxWords?) -> (List<Text>, Int) {
+  var words = split_up(first_mentions(@name(at).0)), left_out = 0
+  while max_words is some(most) and words.size > most and @rows[at].role != :text {
+    _ = words.pop()
+    left_out += 1
+  }
+
+  (words, left_out)
+}
+
 // The nearest row around a named text that shows a name with every part of that text's in it.
-fn Model.read_with(self, at: Int) -> Int? {
+fn Model.read_with(self, at: Int, max_words: MaxWords?) -> Int? {
   (parts, _) = @name(at)
   if @rows[at].role != :text or parts.is_empty() { return none }
   @speakers_around(at).last_where(around => {
-    (shown, _) = @name(around)
-    parts.all(part => shown.any(word => word.row == part.row)) and @read_with(around) is none
+    (shown, _) = @shown(around, max_words)
+    split_up(parts).all(word => shown.has(word)) and @read_with(around, max_words) is none
   })
 }
 
@@ -228,7 +251,7 @@ fn Model.trace(self, word: Word) -> Text {
 }
 
 // The report as far as its warnings.
-fn Model.report(self) -> Text {
+fn Model.report(self, max_words: MaxWords?) -> Text {
   var transcript = List<Text>(), sources = List<Text>(), unnamed = List<Text>()
   for at in @reading_order() {
     role = @rows[at].role
@@ -239,7 +262,14 @@ fn Model.report(self) -> Text {
 
     var said = List<Text>()
     if not words.is_empty() {
-      said.push(name)
+      (shown, left_out) = @shown(at, max_words)
+      said.push(
+        "\"{shown.join(" ")}\"" + match left_out {
+          0 => ""
+          1 => " (+1 word)"
+          else => " (+{left_out} words)"
+        }
+      )
     } else if role is :button | :textbox {
       said.push("(unnamed)")
     }
@@ -250,7 +280,7 @@ fn Model.report(self) -> Text {
     }
 
     if said.is_empty() { said = ["(silent text)"] }
-    if @read_with(at) is some(around) { said = ["(text read with line {around + 1})"] }
+    if @read_with(at, max_words) is some(around) { said = ["(text read with line {around + 1})"] }
     transcript.push(start + said.join(", "))
 
     heading = "{start}{@title(at)}: {name} from {source}"
@@ -274,12 +304,22 @@ fn section(title: Str, entries: [Text]) -> Text {
   "{title} ({entries.size})\n" + entries.map(entry => "{entry}\n").join("")
 }
 
-fn expect_report_matches_model(rows: [Row]) {
-  (before_warnings, _) = printed(written(rows)).cut_text("\nWarnings (")
-  expect before_warnings == Model(rows).report()
+fn expect_report_matches_model(rows: [Row], max_words: MaxWords? = none) {
+  (before_warnings, _) = printed(written(rows), max_words).cut_text("\nWarnings (")
+  expect before_warnings == Model(rows).report(max_words)
 }
 
 test "the report matches the model" (rows: List<Row>) { expect_report_matches_model(rows) }
+
+test "a shortened report matches the model" (rows: List<Row>, max_words: FewWords) {
+  expect_report_matches_model(rows, max_words)
+  expect_no_text_repeated_or_lost(rows, max_words)
+}
+
+test "shortening changes nothing after the transcript" (rows: List<Row>, max_words: FewWords) {
+  dump = written(rows)
+  expect printed(dump, max_words).cut_text("\n\n").1 == printed(dump).cut_text("\n\n").1
+}
 
 // Generated dumps seldom have a label that wins, so these have many labels and few own words.
 test "the report matches the model on forms that are full of labels" {
@@ -293,6 +333,24 @@ test "the report matches the model on forms that are full of labels" {
   }
 
   expect labelled > 1000
+}
+
+test "shortened reports match the model on forms, and often cut a text from a name" {
+  var rng = random.new(2)
+  var with_cut_text = 0
+  for _ in 0..5000 {
+    rows = List.filled_by(10, _ => form_row(edit rng))
+    max_words: MaxWords = rng.below(3) + 1
+    expect_report_matches_model(rows, max_words)
+    expect_no_text_repeated_or_lost(rows, max_words)
+    with_cut_text += Int(folded_count(rows, max_words) < folded_count(rows, none))
+  }
+
+  expect with_cut_text > 100
+}
+
+fn folded_count(rows: [Row], max_words: MaxWords?) -> Int {
+  printed(written(rows), max_words).count("(text read with")
 }
 
 fn form_row(edit rng: random.Rng) -> Row {
@@ -326,9 +384,9 @@ fn name_in(said: Str) -> Set<Text> {
 }
 
 // This goes by what the report says, and not by how names are worked out.
-fn expect_no_text_repeated_or_lost(rows: [Row]) {
+fn expect_no_text_repeated_or_lost(rows: [Row], max_words: MaxWords? = none) {
   model = Model(rows)
-  report = printed(written(rows))
+  report = printed(written(rows), max_words)
   sections = report.split_text("\n\n").map(each => entries_of(each))
   expect sections[0].map(line => line.0) == model.reading_order()
 

@@ -2,12 +2,12 @@
 # Runs the built program, $PROGRAM, on large dumps whose shapes could make it slow or overflow a stack.
 set -eu
 
-# Takes a name, the expected sizes of the transcript and of the unnamed list, and an awk program
-# that prints the dump.
+# Takes a name, the expected sizes of the transcript and of the unnamed list, an awk program that
+# prints the dump, and any option.
 check() {
   awk "BEGIN { $4 }" > "$1"
   code=0
-  timeout 60 "$PROGRAM" "$1" > out || code=$?
+  timeout 60 "$PROGRAM" ${5:-} "$1" > out || code=$?
   if [ "$code" != "$(($3 > 0))" ]; then echo "$1: exit code $code"; exit 1; fi
   grep -qxF "Transcript ($2)" out || { echo "$1: $(head -n 1 out)"; exit 1; }
   grep -qxF "Unnamed controls ($3)" out || { echo "$1: $(grep '^Unnamed' out)"; exit 1; }
@@ -126,3 +126,16 @@ check deep_labels_with_own_words 400000 0 'n = 200000
   for (i = 0; i < n; i++) print "label \"w\" #l" i " for=f" i " owns=l" (i + 1)
   for (i = 0; i < n; i++) print "  button title=Go #f" i'
 check_labelled 200000
+
+# Only the texts within a name's first 1000 words are read with it.
+check one_huge_shortened_name 600001 0 'print "button"
+  for (i = 0; i < 600000; i++) print "  text \"two words\""' --max-words=1000
+grep -qF 'two words" (+1199000 words), button' out || { echo "the count is wrong"; exit 1; }
+check_folded 500
+
+# A text mustn't cost a step for each name around it that it's cut from.
+check cut_from_every_name 400000 0 'n = 200000
+  print "text #a \"A\" hidden\ntext #z \"Z\" hidden"
+  for (i = 0; i < n; i++) print "button #b" i " labelledby=a,z owns=b" (i + 1) "\n  text labelledby=a,z"' \
+  --max-words=1
+check_folded 0
