@@ -65,13 +65,6 @@ pub spec fn spoken(dump: Dump, pieces: [Piece]) -> [u8] {
     .join(" ")
 }
 
-// Whether this is the element's name, or is none because it has none.
-pub spec fn is_spoken_name(name: Str?, dump: Dump, ownership: Ownership, index: Size) -> Bool {
-  is_element(dump, ownership, index)
-    and (name is none) == (source_of(dump, ownership, index) is none)
-    and if name is some(text) { text == spoken(dump, pieces_of(dump, ownership, index)) }
-}
-
 // Every name is listed with its source, apart from a text's own words.
 pub spec fn is_traced(dump: Dump, ownership: Ownership, index: Size) -> Bool {
   is_element(dump, ownership, index)

@@ -4,8 +4,8 @@ part lemmas/report
 import ./dump { Dump }
 import ./names { Name, Names, Source, is_name_of, text_of }
 import ./naming_rules {
-  is_spoken_name, is_traced, name_words, nothing_shows_in_unnamed, pieces_have_labels, pieces_of,
-  shows_label_in, source_of, spoken,
+  is_traced, name_words, nothing_shows_in_unnamed, pieces_have_labels, pieces_of, shows_label_in,
+  source_of, spoken,
 }
 import ./ownership { Ownership }
 import ./phrases { Piece, mentions }
@@ -14,7 +14,8 @@ import ./shortening { MaxWords, ShownName, shortened, whole_pieces, word_limit }
 import ./speakers { Speakers }
 import ./speech { announce, quoted }
 import ./transcript_rules {
-  finds_last_speaker, last_speaker, no_text_is_lost, read_with, speaks_for,
+  finds_last_speaker, is_shown_name, last_speaker, no_text_is_lost, read_with, shown_pieces,
+  speaks_for,
 }
 import ./tree { Tree, later_is_nearer, visits_each_visible_once }
 import ./warnings { Warning, find_warnings }
@@ -84,6 +85,8 @@ pub fn Report.write<E>(self, max_words: MaxWords?, print: fn(Str) fails E) fails
     Report.write_transcript.calls.size == 1 and Report.write_sources.calls.size == 1
   }
 
+  claim before Report.write_transcript(_, limit, _) { limit == max_words }
+
   @write_transcript(max_words, print)
   @write_sources(print)
   print("")
@@ -121,7 +124,7 @@ fn Report.write_transcript<E>(self, max_words: MaxWords?, print: fn(Str) fails E
   // Each visible element has exactly one entry, in reading order, and it's the right one.
   claim before Report.write_entry(_, index, entry, _) {
     @reading_order.get(Report.write_entry.calls.size) == index
-      and @is_right_entry(Report.write_entry.calls.size, entry)
+      and @is_right_entry(Report.write_entry.calls.size, max_words, entry)
   }
 
   claim if succeeds { Report.write_entry.calls.size == @reading_order.size }
@@ -131,7 +134,7 @@ fn Report.write_transcript<E>(self, max_words: MaxWords?, print: fn(Str) fails E
   var speakers = Speakers(@dump.elements.size)
   for at, index in @reading_order {
     invariant Report.write_entry.calls.size == at
-    invariant @has_speakers_before(at, speakers)
+    invariant @has_speakers_before(at, max_words, speakers)
 
     @write_entry(index, @next_entry(at, max_words, edit speakers), print)
   }
@@ -139,15 +142,16 @@ fn Report.write_transcript<E>(self, max_words: MaxWords?, print: fn(Str) fails E
 
 // A screen reader doesn't repeat text that it has just said in the name of an element around it.
 fn Report.next_entry(self, at: Size, max_words: MaxWords?, edit speakers: Speakers) -> Entry {
-  proved require at < @reading_order.size, @has_speakers_before(at, speakers)
-  claim @is_right_entry(at, result)
-  claim @has_speakers_before(at + 1, speakers)
+  proved require at < @reading_order.size, @has_speakers_before(at, max_words, speakers)
+  claim @is_right_entry(at, max_words, result)
+  claim @has_speakers_before(at + 1, max_words, speakers)
+  claim never panics
 
   index = @reading_order[at]
   role = @dump.elements[index].role
   proof pieces_have_labels(@dump, @tree.ownership, index)
   proof closed_lines_stay_closed(@tree, @reading_order, at)
-  proof no_text_is_lost(@dump, @tree.ownership, @reading_order, at)
+  proof no_text_is_lost(@dump, @tree.ownership, max_words, @reading_order, at)
   name = @names.name(@dump, index) else return :announced(none, none)
   prove is_name_of(name, @dump, @tree.ownership, index)
   limit = word_limit(role, max_words)
@@ -157,8 +161,12 @@ fn Report.next_entry(self, at: Size, max_words: MaxWords?, edit speakers: Speake
   if not kind_of(role).is_named_by_children { return :announced(shown, name.source) }
 
   // Elements are read from the outside in, so the last line around a text is the nearest.
+  prove every part, lines in speakers.by_part {
+    every other in lines { speakers.has(other, part) and other < at }
+  }
+
   speakers.drop_closed(name.pieces, other => @is_around(other, at))
-  proof speakers_are_right(self, at, speakers)
+  proof speakers_are_right(self, at, max_words, speakers)
   if role == "text"
       and speakers.last_with_all(name.pieces, other => @is_around(other, at)) is some(around) {
     return :read_with_line(@dump.elements[@reading_order[around]].line)
@@ -175,14 +183,14 @@ fn Report.is_around(self, outer: Size, inner: Size) -> Bool {
   @tree.is_inside(@reading_order[inner], @reading_order[outer])
 }
 
-spec fn Report.is_right_entry(self, at: Size, entry: Entry) -> Bool {
+spec fn Report.is_right_entry(self, at: Size, max_words: MaxWords?, entry: Entry) -> Bool {
   require at < @reading_order.size
 
-  other = read_with(@dump, @tree.ownership, @reading_order, at)
+  other = read_with(@dump, @tree.ownership, max_words, @reading_order, at)
   match entry {
     :read_with_line(line) => other is some(around) and line == @line_at(around)
     :announced(name, source) => other is none
-      and is_spoken_name(name?.text, @dump, @tree.ownership, @reading_order[at])
+      and is_shown_name(name, @dump, @tree.ownership, max_words, @reading_order[at])
       and source == source_of(@dump, @tree.ownership, @reading_order[at])
   }
 }

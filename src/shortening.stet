@@ -1,7 +1,11 @@
 // How much of a name the transcript shows under --max-words.
 import ./dump { Dump }
 import ./names { text_of }
+import ./naming_rules { has_own_words, spoken }
 import ./phrases { Piece }
+import ./transcript_rules {
+  is_shortening, nothing_fits_after_cut, part_adds_its_words, pieces_within, word_count,
+}
 
 pub type MaxWords = Int where 1 <= it <= 1000
 
@@ -14,6 +18,9 @@ pub fn word_limit(role: Str, max_words: MaxWords?) -> MaxWords? {
 
 // A name has a single space between its words, whatever the dump had.
 pub fn shortened(name: Str, limit: MaxWords?) -> ShownName {
+  claim is_shortening(result, name, limit)
+  claim never panics
+
   kept = limit else return ShownName { text: name }
   words = name.split(' ').list()
   if words.size <= kept { return ShownName { text: name } }
@@ -22,9 +29,21 @@ pub fn shortened(name: Str, limit: MaxWords?) -> ShownName {
 
 // The parts of a name that keep all their words when it's shortened.
 pub fn whole_pieces(dump: Dump, pieces: [Piece], limit: MaxWords?) -> [Piece] {
+  proved require every piece in pieces {
+    piece.element < dump.elements.size and has_own_words(dump.elements[piece.element])
+  }
+
+  claim result == pieces_within(dump, pieces, limit)
+  claim never panics
+
   var room: Int = limit else return pieces
   for at, piece in pieces {
+    invariant room >= 0
+      and limit == room + if at == 0 { 0 } else { word_count(spoken(dump, pieces[..at])) }
+
+    proof part_adds_its_words(dump, pieces[..at + 1])
     room -= text_of(dump, piece).split(' ').count()
+    proof nothing_fits_after_cut(dump, pieces, limit, at)
     if room < 0 { return pieces[..at] }
   }
 

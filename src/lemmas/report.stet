@@ -2,20 +2,25 @@
 part of report
 
 // Whether this line shows a name that has this part, and isn't a container's.
-spec fn Report.shows_part(self, at: Size, part: Size) -> Bool {
+spec fn Report.shows_part(self, at: Size, max_words: MaxWords?, part: Size) -> Bool {
   at < @reading_order.size
-    and read_with(@dump, @tree.ownership, @reading_order, at) is none
+    and read_with(@dump, @tree.ownership, max_words, @reading_order, at) is none
     and not is_container_role(@dump.elements[@reading_order[at]].role)
     and source_of(@dump, @tree.ownership, @reading_order[at]) is not none
-    and mentions(pieces_of(@dump, @tree.ownership, @reading_order[at]), part)
+    and mentions(shown_pieces(@dump, @tree.ownership, max_words, @reading_order[at]), part)
 }
 
 // Whether `speakers` has only what earlier lines show, and all that the ones around this line do.
-spec fn Report.has_speakers_before(self, at: Size, speakers: Speakers) -> Bool {
+spec fn Report.has_speakers_before(
+  self,
+  at: Size,
+  max_words: MaxWords?,
+  speakers: Speakers,
+) -> Bool {
   require at <= @reading_order.size
 
   speakers.by_part.size == @dump.elements.size and every other: Size, part: Size {
-    if other < at and @shows_part(other, part) {
+    if other < at and @shows_part(other, max_words, part) {
       speakers.has(other, part)
         or at == @reading_order.size
         or not @tree.ownership.is_inside(@reading_order[at], @reading_order[other])
@@ -37,8 +42,8 @@ proof fn closed_lines_stay_closed(tree: Tree, order: [Size], at: Size) {
   }
 }
 
-proof fn speakers_are_right(report: Report, at: Size, speakers: Speakers) {
-  require at < report.reading_order.size, report.has_speakers_before(at, speakers)
+proof fn speakers_are_right(report: Report, at: Size, max_words: MaxWords?, speakers: Speakers) {
+  require at < report.reading_order.size, report.has_speakers_before(at, max_words, speakers)
 
   spec dump = report.dump
   spec ownership = report.tree.ownership
@@ -47,7 +52,7 @@ proof fn speakers_are_right(report: Report, at: Size, speakers: Speakers) {
 
   require source_of(dump, ownership, order[at]) is not none
 
-  spec found = last_speaker(dump, ownership, order, at, order[at])
+  spec found = last_speaker(dump, ownership, max_words, order, at, order[at])
   claim if found is some(line) {
     speakers.has_all(line, pieces) and ownership.is_inside(order[at], order[line])
   }
@@ -58,6 +63,6 @@ proof fn speakers_are_right(report: Report, at: Size, speakers: Speakers) {
     }
   }
 
-  finds_last_speaker(dump, ownership, order, at, order[at])
+  finds_last_speaker(dump, ownership, max_words, order, at, order[at])
   prove mentions(pieces, name_words(dump, ownership, order[at])[0].element)
 }
