@@ -50,10 +50,7 @@ proof fn repeats_add_nothing(done: [Piece], more: [Piece]) {
   require covers(done, more)
   claim first_mentions(done + more) == first_mentions(done)
 
-  if more.size > 0 {
-    repeats_add_nothing(done, more[..more.size - 1])
-    prove mentions(done + more[..more.size - 1], more[more.size - 1].element)
-  }
+  if more.size > 0 { repeats_add_nothing(done, more[..more.size - 1]) }
 }
 
 proof fn mark_seen(
@@ -138,6 +135,4 @@ proof fn push_part(
   require has_finished(spelled, seen, done, part), is_on_track(spelled, seen, after, waiting, whole)
 
   claim is_on_track(spelled, seen, before, waiting + [(part, through)], whole)
-
-  prove after == before + reached_through(spelled[part], through)
 }

@@ -12,11 +12,6 @@ pub proof fn part_adds_its_words(dump: Dump, pieces: [Piece]) {
     } else {
       spoken(dump, earlier).parts(' ') + last.parts(' ')
     }
-
-  if earlier.size > 0 {
-    prove spoken(dump, pieces) == spoken(dump, earlier) + [' '] + last
-    parts_join(spoken(dump, earlier), ' ', last)
-  }
 }
 
 proof fn first_parts_have_first_words(dump: Dump, pieces: [Piece], count: Int) {
