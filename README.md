@@ -5,6 +5,7 @@ where each name came from, and which controls have no name.
 
     stet build -o tmp/axread
     tmp/axread examples/sign-in.txt
+    tmp/axread --max-words 3 examples/sign-in.txt
     echo 'button "Save" disabled' | tmp/axread
 
 It exits with 0 if every visible control has a name, 1 if one doesn't, 2 if the dump can't be read,
@@ -125,8 +126,35 @@ Parts are compared by the line that they come from, and not by their spelling. A
 its whole name, or is silent if it has none. A dialog, a group or another container is read through,
 even the text that labels it. NOTES.md has the finer rules.
 
+## Shortening long names
+With `--max-words N`, a name of more than N words shows only its first N in the transcript, and then
+a count of the words left out:
+
+```
+line 2  "I agree to" (+14 words), checkbox, not checked
+line 4  "Save and continue" (+1 word), button
+```
+
+N is a whole number from 1 to 1000. Any other value, or none, gives no report and exit code 2. The
+option can come before or after the file, and works with standard input too.
+
+Words are what the name's spaces separate, so "e-mail" and "&" are one word each. A name written
+without spaces, as in Japanese, is one word.
+
+Plain text, roles and states are never shortened. The name sources still give each name in full, and
+the unnamed controls, the warnings and the exit code don't change.
+
+A text is only read with a line that still shows all its words, so one that's cut from a name appears
+in full on its own line. With `--max-words 3`:
+
+```
+line 1  "Save and continue" (+1 word), button
+line 2  (text read with line 1)
+line 3  "continue later"
+```
+
 ## What's proved, and what's tested
-Proved, for every dump that's been parsed:
+Proved, for every dump that's been parsed, with any `--max-words` or none:
 - **Lines and ids.** Each element has the number of the line that it was read from, and no two have
   the same one. An id leads to the first element that has it.
 - **Order.** The reading order has each visible element exactly once, and no element that's hidden
@@ -152,7 +180,10 @@ Proved, for every dump that's been parsed:
   read with line N is inside that element, and every part of its name is in the name that line N
   shows. A text whose whole name is in one that's shown around it, other than a container's, is
   always read with the nearest such line. Every other entry has its element's name, if there is one.
-- **Printed lines.** Nothing in a dump can put a line feed inside a line of the report.
+- **Shortened names.** Given a limit of N, an entry whose name is longer has exactly its first N
+  words and a count of the rest, unless it's plain text. Any other name is whole. A part of a name
+  only counts as shown if all its words are.
+ Nothing in a dump can put a line feed inside a line of the report.
 
 It's also proved that parsing, following links, working out names and writing the report always end,
 however the references circle, and never panic. The names and the transcript are proved against the
@@ -163,13 +194,13 @@ The proofs stop at the text on either side. These are only tested:
   or comments, what a line says, when an alt is the own label, which words have nothing to say, and
   which parent a line's indentation gives it.
 - The wording of the report: turning an entry, a source, a trace or the unnamed list into printed
-  rows, with their line numbers, quotes and states, and the headings above them. That includes
+  rows, with their line numbers, quotes, counts and states, and the headings above them. That includes
   calling a part a title or a placeholder, and leaving a name's source out of the states.
 - The warnings, the escaping of other control characters, the command line, and the exit code 141.
 
-Whole reports, up to the warnings, are compared with a slow model on generated dumps. Their
-transcripts are also checked for a text that's repeated or lost. Every role is tried by name, and
-every character as a label.
+Whole reports, up to the warnings, are compared with a slow model on generated dumps, with and
+without `--max-words`. Their transcripts are also checked for a text that's repeated or lost. Every
+role is tried by name, and every character as a label.
 
 Time and memory aren't proved. A dump of 600,000 elements takes a second or two, even if it's a form
 full of labels, or its ownership links form one long circle. Nesting has no limit, but each control
