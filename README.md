@@ -154,23 +154,25 @@ line 3  "continue later"
 ```
 
 ## What's proved, and what's tested
-Proved, for every dump that's been parsed, with any `--max-words` or none:
+These rules are proved for every dump that's been parsed, with any `--max-words` or none. In them,
+"inside" is judged after ownership links are followed, and a label, text, title or placeholder that
+has nothing to say counts as missing.
 - **Lines and ids.** Each element has the number of the line that it was read from, and no two have
   the same one. An id leads to the first element that has it.
 - **Order.** The reading order has each visible element exactly once, and no element that's hidden
   or is indented under a hidden one, whatever the ownership links say. An element comes first, then
-  its own children, and then what it owns, in the order of its links. Just the links that NOTES.md
-  allows are followed.
+  its own children, and then what it owns, in the order of its links. A link is followed unless its
+  target is missing or already owned, either end is hidden, or it would put an element inside itself.
 - **Names.** A name's source and its words are those of the first source that has any, in the order
   above. A referenced element, hidden or not, supplies its own label, else what its children supply,
   else its title. No element is heard twice in one name.
 - **Label elements.** Each label has the target, and supplies the words, that are described above. A
   name from label elements never has a part from the element that it names, or from inside it. A
-  visible element is always named if one of its labels has visible text that's outside it.
+  visible element is always named if one of its labels has visible text outside that element.
 - **Traces.** Every visible element's name is listed with its source, apart from a text's own words.
   Unless it's an own label, a title or a placeholder, each of its parts is traced, in order, to the
-  element whose words it is. That element is within the source that's reported, or is supplied by a
-  reference or a label element to something within it.
+  element whose words it is. Each part really comes from the source that's reported. For children's
+  text, that includes words that a child gets from a reference or a label element.
 - **Unnamed controls.** The controls are exactly the 17 roles above. The unnamed list has exactly the
   visible controls that no source names. It never has a field with a placeholder, or a control with
   an own label, a title, or visible text at any depth inside it.
@@ -180,23 +182,29 @@ Proved, for every dump that's been parsed, with any `--max-words` or none:
   read with line N is inside that element, and every part of its name is in the name that line N
   shows. A text whose whole name is in one that's shown around it, other than a container's, is
   always read with the nearest such line. Every other entry has its element's name, if there is one.
-- **Shortened names.** Given a limit of N, an entry whose name is longer has exactly its first N
-  words and a count of the rest, unless it's plain text. Any other name is whole. A part of a name
-  only counts as shown if all its words are.
- Nothing in a dump can put a line feed inside a line of the report.
+  This covers names only: a text that's read with another line loses its title and other states
+  (see REVIEWS.md).
+- **Shortened names.** With a limit of N, a longer name in the transcript has exactly its first N
+  words and a count of the rest, unless it's plain text. Any other name is whole. A text is never
+  read with a line that has cut any of its words.
+- **Report lines.** Nothing in a dump can put a line feed inside a line of the report.
 
 It's also proved that parsing, following links, working out names and writing the report always end,
 however the references circle, and never panic. The names and the transcript are proved against the
 plain rules in src/naming_rules.stet, src/transcript_rules.stet and the top of src/labels.stet.
 
-The proofs stop at the text on either side. These are only tested:
+These are only tested:
 - Reading the input and its format: which dumps are refused, where a line ends, which lines are blank
   or comments, what a line says, when an alt is the own label, which words have nothing to say, and
   which parent a line's indentation gives it.
-- The wording of the report: turning an entry, a source, a trace or the unnamed list into printed
-  rows, with their line numbers, quotes, counts and states, and the headings above them. That includes
-  calling a part a title or a placeholder, and leaving a name's source out of the states.
-- The warnings, the escaping of other control characters, the command line, and the exit code 141.
+- Where a name's words begin and end. The proofs count what single spaces separate, so they rely on
+  tabs, other kinds of space and runs of spaces being tidied when the dump is read.
+- Printing the report: that each entry, source, trace and unnamed control gets its row, with the right
+  line numbers, words, quotes, counts and states, under the right heading. That includes calling a
+  part a title or a placeholder, and leaving a name's source out of the states.
+- The command line, including that the N you give is the limit that's used.
+- The warnings, including that `--max-words` doesn't change them.
+- The escaping of control characters other than the line feed, and the exit code 141.
 
 Whole reports, up to the warnings, are compared with a slow model on generated dumps, with and
 without `--max-words`. Their transcripts are also checked for a text that's repeated or lost. Every
