@@ -6,7 +6,7 @@ import ./shortening { MaxWords }
 
 // With so few ids, references often clash, dangle and circle.
 type Id = a | b | c | d
-type Role = button | textbox | text | group | label | meter
+type Role = button | textbox | text | group | label | meter | menu | listbox | treeitem
 type Label = absent | blank | glyph | words
 type Small = Int where 0 <= it <= 3
 type FewWords = Int where 1 <= it <= 4
@@ -112,6 +112,15 @@ fn Model.subtree(self, at: Int) -> List<Int> {
   [at] + @children[at].flat_map(child => @subtree(child))
 }
 
+// The children that can add to a row's words.
+fn Model.contributors(self, at: Int) -> List<Int> {
+  @children[at].filter(child => match @rows[child].role {
+    :menu | :listbox | :treeitem => false
+    :group => @rows[at].role != :treeitem
+    else => true
+  })
+}
+
 data Word { row: Int, text: Text, reference: Int? = none }
 
 fn word_of(label: Label, letter: Str, at: Int) -> List<Word> {
@@ -122,13 +131,15 @@ fn word_of(label: Label, letter: Str, at: Int) -> List<Word> {
 fn Model.label_text(self, at: Int, with_hidden: Bool, gone: [Int]) -> List<Word> {
   if gone.has(at) or (@is_hidden[at] and not with_hidden) { return [] }
   if own_label(@rows[at], at) is some(text) { return [Word { row: at, text }] }
-  inside = @children[at].flat_map(child => @label_text(child, with_hidden, gone))
+  inside = @contributors(at).flat_map(child => @label_text(child, with_hidden, gone))
   if inside.is_empty() { word_of(@rows[at].title, "t", at) } else { inside }
 }
 
-fn can_have_label(role: Role) -> Bool { role is :button | :textbox | :meter }
+fn can_have_label(role: Role) -> Bool { role is :button | :textbox | :listbox | :meter }
 
-fn is_container(role: Role) -> Bool { role is :group | :label | :meter }
+fn is_control(role: Role) -> Bool { role is :button | :textbox | :listbox | :treeitem }
+
+fn is_container(role: Role) -> Bool { role is :group | :label | :meter | :menu }
 
 fn Model.label_target(self, at: Int) -> Int? {
   if @rows[at].role != :label { return none }
@@ -154,7 +165,7 @@ fn Model.labels_text(self, at: Int) -> List<Word> {
 }
 
 fn Model.children_text(self, at: Int) -> List<Word> {
-  @children[at].filter(child => not @is_hidden[child]).flat_map(child => @added_by(child))
+  @contributors(at).filter(child => not @is_hidden[child]).flat_map(child => @added_by(child))
 }
 
 fn Model.added_by(self, child: Int) -> List<Word> {
@@ -178,9 +189,9 @@ fn Model.name(self, at: Int) -> (List<Word>, Text) {
   title: (List<Word>, Text) = (word_of(row.title, "t", at), "title")
   placeholder: (List<Word>, Text) = (word_of(row.placeholder, "p", at), "placeholder")
   others: List<(List<Word>, Text)> = match row.role {
-    :textbox => [title, placeholder, (@children_text(at), "children's text")]
-    :button | :text => [(@children_text(at), "children's text"), title]
-    :group | :label | :meter => [title]
+    :textbox | :listbox => [title, placeholder, (@children_text(at), "children's text")]
+    :button | :text | :treeitem => [(@children_text(at), "children's text"), title]
+    :group | :label | :meter | :menu => [title]
   }
 
   others.first_where(other => not other.0.is_empty()) else ([], "nothing")
@@ -270,7 +281,7 @@ fn Model.report(self, max_words: MaxWords?) -> Text {
           else => " (+{left_out} words)"
         }
       )
-    } else if role is :button | :textbox {
+    } else if is_control(role) {
       said.push("(unnamed)")
     }
 
@@ -285,7 +296,7 @@ fn Model.report(self, max_words: MaxWords?) -> Text {
 
     heading = "{start}{@title(at)}: {name} from {source}"
     if words.is_empty() {
-      if role is :button | :textbox { unnamed.push(start + @title(at)) }
+      if is_control(role) { unnamed.push(start + @title(at)) }
     } else if source is not "own label" | "title" | "placeholder" {
       sources.push(([heading] + words.map(word => @trace(word))).join("\n"))
     } else if role != :text or source != "own label" {
@@ -347,6 +358,17 @@ test "shortened reports match the model on forms, and often cut a text from a na
   }
 
   expect with_cut_text > 100
+}
+
+test "the report matches the model on forms with popups and trees among their labels" {
+  roles = [Role.menu, :listbox, :treeitem, :treeitem, :group]
+  var rng = random.new(3)
+  for _ in 0..5000 {
+    expect_report_matches_model(List.filled_by(10, _ => {
+      row = form_row(edit rng)
+      Row { ..row, role: roles.get(rng.below(12)) else row.role }
+    }))
+  }
 }
 
 fn folded_count(rows: [Row], max_words: MaxWords?) -> Int {

@@ -95,3 +95,26 @@ test "a label element supplies its title, but not what it refers to" {
   expect first_name([`radio #a`, `label for=a title=Tip labelledby=r`, `text #r "R"`])
     == "Tip (label element)"
 }
+
+test "a group only stands apart if its parent is a treeitem, once links are followed" {
+  expect first_name([`treeitem owns=g`, `group #g "A"`]) == "no name"
+  expect first_name([`treeitem`, ` generic`, `  group "A"`]) == "A (children's text)"
+  expect first_name([`button owns=g`, `treeitem`, ` group #g "A"`]) == "A (children's text)"
+}
+
+test "a reference or a label element can lead into a popup" {
+  expect first_name([`button labelledby=t`, ` menu`, `  text #t "A"`, `  text "B"`])
+    == "A (referenced label)"
+  expect first_name([`button #b`, `dialog`, ` label "A" for=b`]) == "A (label element)"
+}
+
+test "a label in a popup still supplies nothing to a target that's around it" {
+  expect first_name([`button #b`, ` dialog`, `  label "A" for=b`]) == "no name"
+}
+
+test "a popup can be or hold a label's target" {
+  expect first_name([`listbox #a`, ` option "B"`, `label owns=a`, ` text "A"`])
+    == "A (label element)"
+  expect first_name([`radio #a title=B`, `label`, ` text "A"`, ` dialog owns=a`, `  text "C"`])
+    == "A (label element)"
+}

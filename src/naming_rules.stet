@@ -181,9 +181,20 @@ pub spec fn supplied_by_children(
     }
 }
 
-// A hidden child only counts inside a parent that's hidden too.
 pub spec fn is_heard_in(dump: Dump, child: Size, parent: Size) -> Bool {
-  dump.is_hidden.get(parent) == true or dump.is_hidden.get(child) == false
+  is_as_visible(dump, child, parent) and not stands_apart(dump, child, parent)
+}
+
+// A hidden element only counts inside one that's hidden too.
+spec fn is_as_visible(dump: Dump, inner: Size, outer: Size) -> Bool {
+  dump.is_hidden.get(outer) == true or dump.is_hidden.get(inner) == false
+}
+
+// A popup or a subtree adds nothing to its parent's words.
+pub spec fn stands_apart(dump: Dump, child: Size, parent: Size) -> Bool {
+  element = dump.elements.get(child) else return false
+  element.role is "menu" | "listbox" | "tree" | "grid" | "dialog" | "treeitem"
+    or (element.role == "group" and dump.elements.get(parent)?.role == "treeitem")
 }
 
 // The rest checks the rules themselves, against what would mislead the reader of a report.
@@ -192,22 +203,33 @@ pub spec fn is_within(ownership: Ownership, inner: Size, outer: Size) -> Bool {
   inner == outer or ownership.is_inside(inner, outer)
 }
 
-// Whether `inner` has a label or a title that's visible and is within `outer`, at any depth.
+// Whether `inner` is within `outer`, at any depth, with no popup or subtree on the way up to it.
+spec fn reaches(dump: Dump, ownership: Ownership, inner: Size, outer: Size) -> Bool {
+  require inner < ownership.parents.size
+  claim if result { is_within(ownership, inner, outer) }
+  decreases ownership.ranks.of[inner]
+
+  if inner == outer { return true }
+  above = ownership.parents[inner] else return false
+  not stands_apart(dump, inner, above) and reaches(dump, ownership, above, outer)
+}
+
+// Whether `inner` has a label or a title that's visible and reaches `outer`.
 pub spec fn shows_label_in(dump: Dump, ownership: Ownership, inner: Size, outer: Size) -> Bool {
   has_label_in(dump, ownership, inner, outer) and not dump.is_hidden[inner]
 }
 
-// Whether `inner` has words within `outer` that aren't just a placeholder.
+// Whether `inner` has words that reach `outer`, and aren't just a placeholder.
 spec fn has_label_in(dump: Dump, ownership: Ownership, inner: Size, outer: Size) -> Bool {
   has_words_in(dump, ownership, inner, outer)
     and (dump.elements[inner].label is not none or dump.elements[inner].title is not none)
 }
 
-// Whether `inner` has words and is within `outer`, at any depth, and is only hidden if that is.
+// Whether `inner` has words and reaches `outer`, and is only hidden if that is.
 spec fn has_words_in(dump: Dump, ownership: Ownership, inner: Size, outer: Size) -> Bool {
   is_element(dump, ownership, inner)
     and has_own_words(dump.elements[inner])
-    and is_within(ownership, inner, outer)
+    and reaches(dump, ownership, inner, outer)
     and (dump.is_hidden.get(outer) == true or not dump.is_hidden[inner])
 }
 
@@ -215,8 +237,8 @@ spec fn refers_to(dump: Dump, ids: [Text], target: Size) -> Bool {
   ids.any(id => dump.find(id) == target)
 }
 
-// An element with text anywhere inside it has something to say, and supplies text to a reference,
-// even if it's hidden.
+// An element with text anywhere inside it, other than in a popup or a subtree, has something to
+// say, and supplies text to a reference, even if it's hidden.
 pub proof fn text_inside_is_heard(dump: Dump, ownership: Ownership, inner: Size, outer: Size) {
   require ownership.places_fairly(dump), is_element(dump, ownership, outer)
   require has_label_in(dump, ownership, inner, outer)
@@ -226,7 +248,8 @@ pub proof fn text_inside_is_heard(dump: Dump, ownership: Ownership, inner: Size,
   text_rises(dump, ownership, inner, outer, none)
 }
 
-// A visible element is named if one of its labels has text, at any depth, that's outside it.
+// A visible element is named if one of its labels has text, at any depth, that's outside it and
+// isn't in a popup or a subtree of the label's.
 pub proof fn label_text_is_heard(
   dump: Dump,
   ownership: Ownership,
@@ -257,6 +280,27 @@ pub proof fn labels_leave_their_target_out(dump: Dump, ownership: Ownership, ind
   } by {
     words_come_from_within(dump, ownership, index, piece)
   }
+}
+
+// Words in a popup or a subtree only reach the name of something around it through a referenced
+// element or a label that is that popup, or is inside it.
+pub proof fn popups_keep_their_words(
+  dump: Dump,
+  ownership: Ownership,
+  popup: Size,
+  parent: Size,
+  outer: Size,
+  piece: Piece,
+) {
+  require ownership.has_parent(popup, parent), stands_apart(dump, popup, parent)
+  require is_element(dump, ownership, outer), ownership.is_inside(popup, outer)
+  require pieces_of(dump, ownership, outer).has(piece), is_within(ownership, piece.element, popup)
+  claim piece.through is some(supplier) and is_within(ownership, supplier, popup)
+
+  pieces_come_from_the_source(dump, ownership, outer, piece)
+  nothing_reaches_past(dump, ownership, piece.element, popup, parent, piece.through else outer)
+  ancestors_nest(ownership, popup, outer, outer)
+  if is_within(ownership, outer, popup) { ancestors_nest(ownership, outer, popup, popup) }
 }
 
 // Each part of a name is in the source that's reported for it. A part that's traced through a

@@ -45,7 +45,7 @@ pub type Report {
     )
   }
   // Nobody is sent to mend a control that has a label, or has visible text or a title anywhere
-  // within it, or a field that has a placeholder.
+  // within it but in a popup or a subtree, or a field that has a placeholder.
   claim every index in @unnamed { @dump.elements[index].label is none }
   claim every index in @unnamed {
     every inner: Size { not shows_label_in(@dump, @tree.ownership, inner, index) }

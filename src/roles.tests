@@ -76,6 +76,23 @@ test "a label element can name just a field, and six other roles" {
   }
 }
 
+test "every role but a popup's or a tree item's adds to the words of what's around it" {
+  for role in "{fields} {other_controls} {content} {containers}".words() {
+    adds = not "menu listbox tree grid dialog treeitem".words().has(role)
+    for around in ["button", "button labelledby=r\nnote #r hidden", "button #b\nlabel for=b"] {
+      for words in [` "A"`, " title=A", "\n   text \"A\""] {
+        output = printed("{around}\n generic\n  {role}{words}")
+        expect output.contains("line 1  {if adds { `"A"` } else { "(unnamed)" }}, button\n")
+      }
+    }
+
+    expect printed("treeitem\n {role} \"A\"").contains("line 1  \"A\", treeitem\n")
+      == (adds and role != "group")
+    expect printed("button labelledby=r\n {role} #r\n  text \"A\"")
+      .contains("line 1  \"A\", button\n")
+  }
+}
+
 test "a value or a description doesn't name a control" {
   attribute = each(`value="A"`, `description="A"`, "describedby=a")
   expect printed("textbox {attribute}\ntext #a \"A\"")

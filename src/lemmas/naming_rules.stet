@@ -27,16 +27,45 @@ proof fn children_add_up(
   }
 }
 
+proof fn reaches_parent(dump: Dump, ownership: Ownership, inner: Size, child: Size, parent: Size) {
+  require inner < ownership.parents.size, reaches(dump, ownership, inner, child)
+  require ownership.has_parent(child, parent), not stands_apart(dump, child, parent)
+  claim reaches(dump, ownership, inner, parent)
+  decreases ownership.ranks.of[inner]
+
+  if inner != child and ownership.parents[inner] is some(above) {
+    reaches_parent(dump, ownership, above, child, parent)
+  }
+}
+
+proof fn nothing_reaches_past(
+  dump: Dump,
+  ownership: Ownership,
+  inner: Size,
+  popup: Size,
+  parent: Size,
+  outer: Size,
+) {
+  require inner < ownership.parents.size, is_within(ownership, inner, popup)
+  require ownership.has_parent(popup, parent), stands_apart(dump, popup, parent)
+  claim if reaches(dump, ownership, inner, outer) { is_within(ownership, outer, popup) }
+  decreases ownership.ranks.of[inner]
+
+  if inner != popup and ownership.parents[inner] is some(above) {
+    nothing_reaches_past(dump, ownership, above, popup, parent, outer)
+  }
+}
+
 proof fn text_rises(dump: Dump, ownership: Ownership, inner: Size, outer: Size, left_out: Size?) {
-  require ownership.places_fairly(dump), is_within(ownership, inner, outer)
   require is_element(dump, ownership, inner), is_element(dump, ownership, outer)
+  require ownership.places_fairly(dump), reaches(dump, ownership, inner, outer)
   claim if dump.is_hidden[outer] { dump.is_hidden[inner] }
-  claim if is_heard_in(dump, inner, outer)
+  claim if is_as_visible(dump, inner, outer)
       and supplied_words(dump, ownership, inner, left_out).size > 0 {
     supplied_words(dump, ownership, outer, left_out).size > 0
   }
 
-  claim if is_heard_in(dump, inner, outer) and words(dump, ownership, inner).size > 0 {
+  claim if is_as_visible(dump, inner, outer) and words(dump, ownership, inner).size > 0 {
     words(dump, ownership, outer).size > 0
   }
 
@@ -89,7 +118,7 @@ proof fn supplies_from_within(
     }
   } by {
     supplies_from_within(dump, ownership, child, piece, left_out)
-    inside_a_child(ownership, piece.element, index)
+    reaches_parent(dump, ownership, piece.element, child, index)
   }
 }
 
@@ -185,6 +214,7 @@ proof fn words_come_from_within(dump: Dump, ownership: Ownership, index: Size, p
     }
   } by {
     words_come_from_within(dump, ownership, child, piece)
+    if piece.through is none { reaches_parent(dump, ownership, piece.element, child, index) }
     prove every inner in 0..dump.elements.size {
       if is_within(ownership, inner, child) { is_within(ownership, inner, index) }
     } by {
