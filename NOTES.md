@@ -20,6 +20,8 @@
     whole name, and its count is exactly the rest.
 11. For any N that's accepted, the name sources, the unnamed controls, the warnings and the exit code
     are as they are without `--max-words`.
+12. Words in a popup or a nested tree item reach the name of something around it only through a
+    reference or a label element that leads straight into it.
 
 ## Other rules
 - Dumps have the format that README.md defines. A browser's or a platform's own dump has to be
@@ -31,7 +33,9 @@
   element itself has a labelledby, but not if only something inside it does.
 - A label element supplies what it would to a reference, as if its target and all that's inside the
   target weren't there. So its own labelledby isn't followed, a label inside its target supplies
-  nothing, and a wrapper that holds only the target supplies its title.
+  nothing, even from a popup, and a wrapper that holds only the target supplies its title.
+- A reference straight to a popup or a subtree still leaves out the ones inside it, so a tree that
+  holds only treeitems supplies nothing.
 - A `for` that leads to a hidden control has a target, so it gets no warning. A hidden label without
   `for` has no target, since nothing inside it is visible.
 - `alt` is the own label of an element whose label is missing or has nothing to say.

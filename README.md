@@ -107,6 +107,13 @@ target is the element with that id, if that has such a role. Without it, its tar
 visible element inside it that has one, once ownership links are followed. A label supplies what it
 would to a reference, as if its target and all that's inside the target weren't there.
 
+A popup or a subtree adds nothing to its parent's words, neither its own name nor anything inside it.
+Those are a menu, listbox, tree, grid, dialog or treeitem, and a group whose parent is a treeitem once
+ownership links are followed. This holds at any depth, for children's text and for what a referenced
+element or a label supplies. Such an element is still read, can have a name, and can be or hold a
+label's target. A reference straight to it, or to something inside it, supplies words, as does a
+label inside it.
+
 Each part of a name is traced, unless the name is the element's own label, title or placeholder:
 
 ```
@@ -166,16 +173,19 @@ has nothing to say counts as missing.
 - **Names.** A name's source and its words are those of the first source that has any, in the order
   above. A referenced element, hidden or not, supplies its own label, else what its children supply,
   else its title. No element is heard twice in one name.
+- **Popups and subtrees.** Words in one are only in the name of something around it if they're
+  supplied by a referenced element or a label that is that popup or subtree, or is inside it.
 - **Label elements.** Each label has the target, and supplies the words, that are described above. A
   name from label elements never has a part from the element that it names, or from inside it. A
-  visible element is always named if one of its labels has visible text outside that element.
+  visible element is always named if one of its labels has visible text outside that element, and
+  outside the label's popups and subtrees.
 - **Traces.** Every visible element's name is listed with its source, apart from a text's own words.
   Unless it's an own label, a title or a placeholder, each of its parts is traced, in order, to the
   element whose words it is. Each part really comes from the source that's reported. For children's
   text, that includes words that a child gets from a reference or a label element.
 - **Unnamed controls.** The controls are exactly the 17 roles above. The unnamed list has exactly the
   visible controls that no source names. It never has a field with a placeholder, or a control with
-  an own label, a title, or visible text at any depth inside it.
+  an own label, a title, or visible text at any depth inside it, other than in its popups and subtrees.
 - **Exit codes.** Once the report has been written, the exit code is 0 if the unnamed list is empty,
   and 1 if it isn't. It's 3 just if writing fails, and input that gets no report exits with 2.
 - **The transcript.** Each visible element has exactly one entry, in reading order. A text that's

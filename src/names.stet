@@ -11,7 +11,7 @@ import ./naming_rules {
 }
 import ./ownership { Ownership }
 import ./phrases { PhraseId, Phrases, Piece, joined, joined_stays, says }
-import ./roles { kind_of }
+import ./roles { is_popup_or_subtree, kind_of }
 import ./tree { Tree, children_come_later }
 
 pub table Source   | description: Str   | lists_parts: Bool {
@@ -207,12 +207,15 @@ fn added_to_parent(element: Element, choice: Choice?, children: PhraseId?) -> Ph
   if is_container and name.source == :title { children else name.phrase } else { name.phrase }
 }
 
-// A visible element's hidden children add nothing to its text. A hidden element is only ever heard
-// through a reference or a label, and then all that's in it counts.
+// The children that add to an element's text. A visible element's hidden ones don't. A hidden
+// element is only ever heard through a reference or a label, and then its hidden children count.
 fn speaking_children(dump: Dump, tree: Tree, index: Size) -> List<Size> {
   claim result == tree.children[index].filter(child => is_heard_in(dump, child, index))
 
-  tree.children[index].filter(child => dump.is_hidden[index] or not dump.is_hidden[child])
+  tree.children[index].filter(child => {
+    (dump.is_hidden[index] or not dump.is_hidden[child])
+      and not is_popup_or_subtree(dump.elements[child].role, dump.elements[index].role)
+  })
 }
 
 // A child that has a label's target within it, and what it supplies without that.

@@ -55,6 +55,15 @@ pub fn is_labelable(role: Str) -> Bool {
     or kind_of(role) == :field
 }
 
+// A popup or a subtree is read by itself, and is no part of its parent's words.
+pub fn is_popup_or_subtree(role: Str, parent_role: Str) -> Bool {
+  match role {
+    "dialog" | "grid" | "listbox" | "menu" | "tree" | "treeitem" => true
+    "group" => parent_role == "treeitem"
+    else => false
+  }
+}
+
 // The rest of ARIA's roles, and `label`, which browsers' dumps have.
 const structure_roles: Set<Text> = Set.of(
   """
