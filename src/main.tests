@@ -446,3 +446,40 @@ test "a popup can have a name, and a reference straight to it gets its words" wi
     expect run_command("", input: dump) == CommandResult { stdout }
   })
 }
+
+test "a text that's read with another line keeps its states" with scenarios {
+  dump = """
+    link
+      text "WHO" title="World Health Organization"
+    cell
+      text "42" description="Over budget" invalid
+      text title="euros" disabled=false
+    textbox "Sum" value=1,000 title=Don't description="'net'," valuetext=""
+    """
+
+  stdout = """
+    Transcript (6)
+      line 1  "WHO", link
+      line 2  (text read with line 1), title "World Health Organization"
+      line 3  "42 euros", cell
+      line 4  (text read with line 3), description "Over budget", invalid
+      line 5  (text read with line 3)
+      line 6  "Sum", textbox, value "1,000", title "Don't", description "'net',", valuetext ""
+
+    Name sources (4)
+      line 1  link: "WHO" from children's text
+        - "WHO" is text on line 2
+      line 3  cell: "42 euros" from children's text
+        - "42" is text on line 4
+        - "euros" is the title of text on line 5
+      line 5  text: "euros" from title
+      line 6  textbox: "Sum" from own label
+
+    Unnamed controls (0)
+
+    """
+
+  with_tool(() => {
+    expect run_command("", input: dump) == CommandResult { stdout }
+  })
+}
