@@ -23,6 +23,7 @@ data Row {
   title: Label = :absent,
   placeholder: Label = :absent,
   label_for: Id? = none,
+  is_invalid: Bool = false,
 }
 
 fn listed(pair: (Id?, Id?)) -> List<Id> { [pair.0, pair.1].filter_map(id => id) }
@@ -70,6 +71,7 @@ fn written(rows: [Row]) -> Text {
     if value_of(row.alt, "a", at) is some(value) { text.add(" alt=\"{value}\"") }
     if value_of(row.label, "w", at) is some(value) { text.add(" \"{value}\"") }
     for (key, value) in states_of(row, at) { text.add(" {key}=\"{value}\"") }
+    if row.is_invalid { text.add(" invalid") }
     if row.label_for is some(id) { text.add(" for={id.name}") }
     if row.hidden_if_3 == 3 { text.add(" hidden") }
     text.add(" labelledby=\"{joined(row.labelled_by)}\" owns=\"{joined(row.owns)}\"\n")
@@ -261,6 +263,17 @@ fn Model.trace(self, word: Word) -> Text {
   if word.reference is some(at) and at != word.row { "{text}, inside {@place(at)}" } else { text }
 }
 
+fn Model.spoken_states(self, at: Int) -> List<Text> {
+  (_, source) = @name(at)
+  var said = List<Text>()
+  for (key, value) in states_of(@rows[at], at) {
+    if key != source { said.push("{key} \"{value.replace("\u{7}", `\u{0007}`)}\"") }
+  }
+
+  if @rows[at].is_invalid { said.push("invalid") }
+  said
+}
+
 // The report as far as its warnings.
 fn Model.report(self, max_words: MaxWords?) -> Text {
   var transcript = List<Text>(), sources = List<Text>(), unnamed = List<Text>()
@@ -286,12 +299,9 @@ fn Model.report(self, max_words: MaxWords?) -> Text {
     }
 
     if role != :text { said.push(role.name) }
-    for (key, value) in states_of(@rows[at], at) {
-      if key != source { said.push("{key} \"{value.replace("\u{7}", `\u{0007}`)}\"") }
-    }
-
-    if said.is_empty() { said = ["(silent text)"] }
     if @read_with(at, max_words) is some(around) { said = ["(text read with line {around + 1})"] }
+    said.append(@spoken_states(at))
+    if said.is_empty() { said = ["(silent text)"] }
     transcript.push(start + said.join(", "))
 
     heading = "{start}{@title(at)}: {name} from {source}"
@@ -402,6 +412,7 @@ fn entries_of(section_text: Str) -> List<(Int, Text)> {
 }
 
 fn name_in(said: Str) -> Set<Text> {
+  if said.starts_with("(text read with") { return Set() }
   Set.of((said.split('"').get(1) else "").words().map(word => "{word}"))
 }
 
@@ -419,7 +430,7 @@ fn expect_no_text_repeated_or_lost(rows: [Row], max_words: MaxWords? = none) {
     name = name_in(sources.get(at) else own_words)
     heard_in = model.speakers_around(at).last_where(around => name_in(said[around]).has_all(name))
     if rows[at].role == :text and not name.is_empty() and heard_in is some(around) {
-      expect line == "(text read with line {around + 1})"
+      expect line == (["(text read with line {around + 1})"] + model.spoken_states(at)).join(", ")
     } else {
       expect not line.starts_with("(text read with")
     }

@@ -12,7 +12,7 @@ import ./phrases { Piece, mentions }
 import ./roles { is_container_role, is_control_role, is_field_role, kind_of }
 import ./shortening { MaxWords, ShownName, shortened, whole_pieces, word_limit }
 import ./speakers { Speakers }
-import ./speech { announce, quoted }
+import ./speech { announce, quoted, spoken_states }
 import ./transcript_rules {
   finds_last_speaker, is_shown_name, last_speaker, no_text_is_lost, read_with, shown_pieces,
   speaks_for,
@@ -202,6 +202,15 @@ spec fn Report.line_at(self, at: Size) -> Int {
 }
 
 fn Report.write_entry<E>(self, index: Size, entry: Entry, print: fn(Str) fails E) fails E {
+  proved require index < @dump.elements.size
+  proved require if entry is :announced(_, source) { source == @names.source(index) }
+
+  // Whatever its entry, an element's row ends with all its spoken states.
+  claim before Report.row(_, about, said) {
+    about == index
+      and said.ends_with(spoken_states(@dump.elements[index], @names.source(index)).join(", "))
+  }
+
   print(@row(index, match entry {
     :announced(name, source) => announce(@dump.elements[index], name, source)
     :read_with_line(line) => "(text read with line {line})"

@@ -13,7 +13,7 @@ pub fn announce(element: Element, name: ShownName?, source: Source? = none) -> T
   }
 
   if element.role is not "text" | "generic" | "none" | "presentation" { parts.push(element.role) }
-  parts.append(element.states.filter_map(state => spoken_state(state, source)))
+  parts.append(spoken_states(element, source))
   if parts.is_empty() { "(silent {element.role})" } else { parts.join(", ") }
 }
 
@@ -24,6 +24,11 @@ fn quoted_with_count(name: ShownName) -> Text {
 }
 
 pub fn quoted(text: Str) -> Text { `"` + text.replace(`\`, `\\`).replace(`"`, `\"`) + `"` }
+
+// `source` is that of the element's name, which isn't said again as a state.
+pub fn spoken_states(element: Element, source: Source?) -> List<Text> {
+  element.states.filter_map(state => spoken_state(state, source))
+}
 
 fn spoken_state(state: State, source: Source?) -> Text? {
   if state.key == "title" and source == :title { return none }
