@@ -12,7 +12,7 @@
 4. No dump makes the command hang, however its references circle.
 5. A visible control is listed as unnamed exactly when no source names it, and nothing else is.
 6. Each part of a name is traced to the line that it came from.
-7. A text that's shown as read with line N is inside that element, and all that it would have said
+7. A text that's shown as read with line N is inside that element, and every part of its name
    is in the name that line N shows.
 8. Every visible element has exactly one line in the transcript.
 9. A name whose source is `label element` never has a part from inside the element that it names.
@@ -22,6 +22,7 @@
     are as they are without `--max-words`.
 12. Words in a popup or a nested tree item reach the name of something around it only through a
     reference or a label element that leads straight into it.
+13. Every visible element's spoken states are on its line of the transcript.
 
 ## Other rules
 - Dumps have the format that README.md defines. A browser's or a platform's own dump has to be

@@ -131,7 +131,16 @@ A text isn't read again if every part of its name is in the name shown by one co
 header, tooltip or text around it. It's shown as `(text read with line N)`, for the nearest of those.
 Parts are compared by the line that they come from, and not by their spelling. Any other text shows
 its whole name, or is silent if it has none. A dialog, a group or another container is read through,
-even the text that labels it. NOTES.md has the finer rules.
+even the text that labels it.
+
+States never decide whether a text is read with a line. They follow just as they would its name:
+
+```
+line 1  "WHO", link
+line 2  (text read with line 1), title "World Health Organization"
+```
+
+NOTES.md has the finer rules.
 
 ## Shortening long names
 With `--max-words N`, a name of more than N words shows only its first N in the transcript, and then
@@ -192,8 +201,8 @@ has nothing to say counts as missing.
   read with line N is inside that element, and every part of its name is in the name that line N
   shows. A text whose whole name is in one that's shown around it, other than a container's, is
   always read with the nearest such line. Every other entry has its element's name, if there is one.
-  This covers names only: a text that's read with another line loses its title and other states
-  (see REVIEWS.md).
+- **States.** The text for each entry's row ends with all of its element's spoken states, even if
+  it's read with another line. Which states are spoken, and in what words, is only tested.
 - **Shortened names.** With a limit of N, a longer name in the transcript has exactly its first N
   words and a count of the rest, unless it's plain text. Any other name is whole. A text is never
   read with a line that has cut any of its words.

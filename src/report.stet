@@ -12,7 +12,7 @@ import ./phrases { Piece, mentions }
 import ./roles { is_container_role, is_control_role, is_field_role, kind_of }
 import ./shortening { MaxWords, ShownName, shortened, whole_pieces, word_limit }
 import ./speakers { Speakers }
-import ./speech { announce, quoted, spoken_states }
+import ./speech { announce, announce_read_with, quoted, spoken_states }
 import ./transcript_rules {
   finds_last_speaker, is_shown_name, last_speaker, no_text_is_lost, read_with, shown_pieces,
   speaks_for,
@@ -213,7 +213,7 @@ fn Report.write_entry<E>(self, index: Size, entry: Entry, print: fn(Str) fails E
 
   print(@row(index, match entry {
     :announced(name, source) => announce(@dump.elements[index], name, source)
-    :read_with_line(line) => "(text read with line {line})"
+    :read_with_line(line) => announce_read_with(@dump.elements[index], line, @names.source(index))
   }))
 }
 

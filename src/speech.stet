@@ -17,6 +17,11 @@ pub fn announce(element: Element, name: ShownName?, source: Source? = none) -> T
   if parts.is_empty() { "(silent {element.role})" } else { parts.join(", ") }
 }
 
+// A text whose name is read with another line still has states of its own.
+pub fn announce_read_with(element: Element, line: Int, source: Source?) -> Text {
+  (["(text read with line {line})"] + spoken_states(element, source)).join(", ")
+}
+
 fn quoted_with_count(name: ShownName) -> Text {
   if name.words_left_out == 0 { return quoted(name.text) }
   noun = if name.words_left_out == 1 { "word" } else { "words" }

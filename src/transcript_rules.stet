@@ -121,8 +121,8 @@ pub spec fn last_speaker(
   last_speaker(dump, ownership, max_words, order, last, inner)
 }
 
-// A text that's read with another line is inside that line's element, and all that it would have
-// said is in the name that the line shows.
+// A text that's read with another line is inside that line's element, and every part of its name
+// is in the name that the line shows.
 pub proof fn no_text_is_lost(
   dump: Dump,
   ownership: Ownership,
