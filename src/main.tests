@@ -483,3 +483,22 @@ test "a text that's read with another line keeps its states" with scenarios {
     expect run_command("", input: dump) == CommandResult { stdout }
   })
 }
+
+fn refused(message: Str) -> CommandResult {
+  CommandResult { exit_code: 2, stderr: "axread: {message}\n" }
+}
+
+test "stray punctuation doesn't become part of a value" with scenarios {
+  dump = """
+    text #hint "Work address"
+    text #invalid "Not an address"
+    textbox "Email" describedby=hint, invalid
+    """
+
+  with_tool(() => {
+    expect run_command("", input: "link\n  img alt=''\n")
+      == refused("line 2: the value of alt begins with a quote, but not a straight double one")
+    expect run_command("", input: dump)
+      == refused("line 3: the value of describedby can't end in a comma unless it's quoted")
+  })
+}
