@@ -1,4 +1,6 @@
-fn parsed(text: Str) -> Element { parse_element(text, 1) }
+import ./dump { parse_dump }
+
+fn parsed(text: Str) -> Element { parse_dump(text).elements[0] }
 
 fn problem(text: Str) -> Text {
   _ = parsed(text) catch e { return e.message }
@@ -44,16 +46,57 @@ test "a list with a comma in it keeps all of its ids, or is refused" {
   }
 }
 
-test "just an unquoted list of ids is refused for ending in a comma, whatever follows it" {
+test "an unquoted list of ids is refused for ending in a comma, whatever follows it" {
   list = each(",", "a,", "a,#b,")
   for rest in ["", " ", " // why", ` "Label"`, " level=2"] {
     for key in ["labelledby", "owns"] {
       expect problem("group {key}={list}{rest}") == "a list of ids can't end in a comma"
       expect problem("group {key}=\"{list}\"{rest}") == "no problem"
     }
-
-    expect problem("group #x, value={list} describedby={list}{rest}") == "no problem"
   }
+}
+
+// One of each kind: a name, words, an id, a list of ids, a setting, a number and an unknown one.
+const sample_keys = "label alt title value id for describedby checked level other"
+
+test "just the unquoted values that begin with a quote or end in a comma are refused" {
+  quotes = ["'", "‘", "’", "“", "”"]
+  marks = quotes[..] + [",", ".", "«", "a", ""]
+  (start, rest) = each(("img ", ""), ("img hidden ARIA-", " busy"), ("img ", " // why"))
+  for key in sample_keys.words() {
+    for first in marks {
+      for last in marks {
+        value = "{first}x'y{last}"
+        expect problem("{start}{key}=\"{value}\"{rest}") == "no problem"
+        expect problem("{start}{key}={value}{rest}")
+          == if quotes.has(first) {
+            "the value of {key} begins with a quote, but not a straight double one"
+          } else if last == "," {
+            "the value of {key} can't end in a comma unless it's quoted"
+          } else {
+            "no problem"
+          }
+      }
+    }
+  }
+}
+
+test "an id after # may have stray punctuation, since it isn't after =" {
+  expect parsed("group #x, busy").id == "x" and parsed("group #'x'").id == "'x'"
+}
+
+test "a syntax error is reported ahead of a slip, wherever the two are" {
+  slip = each("img alt=''", "img level=2,")
+  expect problem("{slip} [checked]") == "expected an attribute, but found [checked]"
+  expect parse_dump("{slip}\nbutton \"Go") fails SyntaxError { line: 2, .. }
+  expect parse_dump("main\n{slip}\n{slip}") fails SyntaxError { line: 2, .. }
+}
+
+test "a value that's wrong in another way too gets that message" {
+  expect problem("img hidden={each("true,", "'true'")}") == "hidden must be true or false"
+  expect problem("img id=a,b,") == "expected one id"
+  expect problem("img owns='a',") == "a list of ids can't end in a comma"
+  expect problem("img alt=a alt=b,") == "alt is given twice"
 }
 
 test "a label is unescaped, and its spaces are collapsed" {
@@ -115,6 +158,8 @@ test "each mistake has a message" {
   expect problem(`button "a" label=b`) == "label is given twice"
   expect problem(`button owns`) == "owns needs a value, as in owns=x"
   expect problem(`button owns= a`) == "expected a value after = or #"
+  expect problem(`button owns='a'`)
+    == "the value of owns begins with a quote, but not a straight double one"
   expect problem(`button id="a b"`) == "expected one id"
   expect problem(`button hidden=maybe`) == "hidden must be true or false"
 }
