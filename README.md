@@ -79,8 +79,10 @@ role, or `text` for plain text, and then any of these:
 | `disabled`, `checked=false`, `level=2`, `value="x"` | States, which are read after the role |
 
 Roles and attributes can be in either case, and an attribute can start with `aria-`. Ids have to
-match exactly. An unquoted labelledby or owns list can't end in a comma, so a dump with
-`labelledby=a, b` is refused. So is one with a bare `for`, `alt`, `title` or `placeholder`.
+match exactly. A dump is refused, with the line's number, if any element, even a hidden one, has:
+- A value after `=` that isn't in straight double quotes, and begins with one of `' ‘ ’ “ ”` or ends in
+  a comma, as in `alt=''` or `describedby=a, b`. `title=Don't` and `value=1,000` are accepted.
+- A bare `for`, `alt`, `title` or `placeholder`.
 
 The controls are button, checkbox, combobox, link, listbox, menuitem, menuitemcheckbox,
 menuitemradio, option, radio, searchbox, slider, spinbutton, switch, tab, textbox and treeitem. Of

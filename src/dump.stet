@@ -1,6 +1,6 @@
 // A dump as it's written: its elements in order, and which is indented under which.
 import unicode
-import ./element { Element, SyntaxError, parse_element, refuse_line_breaks }
+import ./element { Element, ParsedLine, SyntaxError, parse_element, refuse_line_breaks }
 
 // Other modules refer to an element by its index in `elements`.
 pub type Dump {
@@ -59,7 +59,7 @@ pub fn parse_dump(text: Str) -> Dump {
     every element in result.elements {
       1 <= element.line <= lines.size
         and if parse_element(split_indent(lines[element.line - 1]).1, element.line) returns parsed {
-          element == parsed
+          element == parsed.element
         }
     }
   }
@@ -75,11 +75,12 @@ pub fn parse_dump(text: Str) -> Dump {
   claim never panics
 
   var dump = Dump {}, open = List<Open>()
+  var first_slip: SyntaxError? = none
   for at, whole_line in text.trim_prefix("\u{feff}").lines() {
     invariant every element in dump.elements {
       1 <= element.line <= at
         and if parse_element(split_indent(lines[element.line - 1]).1, element.line) returns parsed {
-          element == parsed
+          element == parsed.element
         }
     }
 
@@ -99,10 +100,14 @@ pub fn parse_dump(text: Str) -> Dump {
     refuse_line_breaks(indent, line)
     close_down_to_parent(edit open, indent, line)
     index = dump.elements.size
-    dump.add(parse_element(content, line), open.last()?.index)
+    ParsedLine { element, slip } = parse_element(content, line)
+    if first_slip is none and slip is some(message) { first_slip = SyntaxError { line, message } }
+    dump.add(element, open.last()?.index)
     open.push(Open { index, indent })
   }
 
+  // A slip refuses the dump too, but a line that can't be read at all is reported ahead of it.
+  if first_slip is some(error) { fail error }
   dump
 }
 

@@ -28,11 +28,17 @@ pub fn Element.role_and_id(self) -> Text {
 
 pub data SyntaxError { line: Int, message: Text }
 
+// A slip is something that can be read, but not as its author meant, such as `alt=''`. This has
+// the message for the line's first one.
+pub data ParsedLine { element: Element, slip: Text? }
+
+data Attribute { key: Text, value: Text, slip: Text? = none }
+
 const word_chars = ascii_set_where(c => c is 'a'..='z' | 'A'..='Z' | '0'..='9' | '-' | '_')
 
 // Reads a line whose indentation has been removed.
-pub fn parse_element(text: Str, line: Int) -> Element {
-  claim if succeeds { result.line == line }
+pub fn parse_element(text: Str, line: Int) -> ParsedLine {
+  claim if succeeds { result.element.line == line }
 
   var input = scan.new(text)
   role = input.eat_while(word_chars)
@@ -41,24 +47,29 @@ pub fn parse_element(text: Str, line: Int) -> Element {
   }
 
   var element = Element { line, role: role.lower_ascii() }, keys = Set<Text>()
+  var slip: Text? = none
   loop {
     gap = input.eat_chars_while(c => c.is_space())
-    if input.is_at_end() { return element }
+    if input.is_at_end() { break }
     refuse_line_breaks(gap, line)
     if input.rest.starts_with("//") {
       refuse_line_breaks(unicode.trim(input.rest), line)
-      return element
+      break
     }
 
     if gap.is_empty() {
       fail SyntaxError { line, message: "expected a space before {next_word(input)}" }
     }
 
-    (key, value) = parse_attribute(edit input, line)
+    attribute = parse_attribute(edit input, line)
+    key = attribute.key
     if keys.has(key) { fail SyntaxError { line, message: "{key} is given twice" } }
     keys.add(key)
-    element.set(key, value)
+    element.set(key, attribute.value)
+    if slip is none { slip = attribute.slip }
   }
+
+  ParsedLine { element, slip }
 }
 
 // An editor may start a new line at any of these, so one mustn't pass for a space or a comment.
@@ -68,9 +79,14 @@ pub fn refuse_line_breaks(text: Str, line: Int) {
   }
 }
 
-fn parse_attribute(edit input: scan.Scanner, line: Int) -> (Text, Text) {
-  if input.eat("#") { return ("id", parse_value(edit input, line)) }
-  if input.peek() == '"' { return ("label", parse_value(edit input, line)) }
+fn parse_attribute(edit input: scan.Scanner, line: Int) -> Attribute {
+  if input.eat("#") {
+    return Attribute { key: "id", value: parse_value(edit input, line) }
+  }
+
+  if input.peek() == '"' {
+    return Attribute { key: "label", value: parse_value(edit input, line) }
+  }
 
   key = standard_key(input.eat_while(word_chars))
   if key.is_empty() {
@@ -86,14 +102,26 @@ fn parse_attribute(edit input: scan.Scanner, line: Int) -> (Text, Text) {
       fail SyntaxError { line, message: "a list of ids can't end in a comma" }
     }
 
-    return (key, value)
+    slip = if is_quoted { none } else { stray_punctuation(key, value) }
+    return Attribute { key, value, slip }
   }
 
   if key is "alt" | "for" | "id" | "label" | "labelledby" | "owns" | "placeholder" | "title" {
     fail SyntaxError { line, message: "{key} needs a value, as in {key}=x" }
   }
 
-  (key, "true")
+  Attribute { key, value: "true" }
+}
+
+// Other quotes would become part of an unquoted value, and so would a comma that follows it.
+fn stray_punctuation(key: Str, unquoted: Str) -> Text? {
+  if unquoted.chars.first() is some('\'' | '‘' | '’' | '“' | '”') {
+    "the value of {key} begins with a quote, but not a straight double one"
+  } else if unquoted.ends_with(",") {
+    "the value of {key} can't end in a comma unless it's quoted"
+  } else {
+    none
+  }
 }
 
 fn standard_key(written: Str) -> Text {

@@ -1,7 +1,7 @@
 import ./element { parse_element }
 
 fn said(line: Str) -> Text {
-  element = parse_element(line, 1)
+  element = parse_element(line, 1).element
   announce(element, element.label.map(text => ShownName { text }))
 }
 
@@ -12,7 +12,7 @@ test "the name comes first, then the role and the states" {
 }
 
 test "the count of the words left out follows the closing quote" {
-  button = parse_element("button disabled", 1)
+  button = parse_element("button disabled", 1).element
   expect announce(button, ShownName { text: `"A"`, words_left_out: 1 })
     == `"\"A\"" (+1 word), button, disabled`
   expect announce(button, ShownName { text: "A", words_left_out: 1200 })
@@ -78,7 +78,7 @@ test "an attribute's words read back whole from its quotes" (fragments: List<Fra
     spoken = announce(element, none)
     shown = spoken.trim_prefix("group, {key} ")
     expect shown.starts_with(`"`)
-    read_back = parse_element("group {key}={shown}", 1)
+    read_back = parse_element("group {key}={shown}", 1).element
     expect Element { ..read_back, title: none, placeholder: none } == element
   }
 }
