@@ -502,3 +502,10 @@ test "stray punctuation doesn't become part of a value" with scenarios {
       == refused("line 3: the value of describedby can't end in a comma unless it's quoted")
   })
 }
+
+test "a bulleted list doesn't pass as having no unnamed control" with scenarios {
+  with_tool(() => {
+    expect run_command("", input: "- button\n- link\n")
+      == refused("line 1: a role must begin with a letter from A to Z, but found -")
+  })
+}
