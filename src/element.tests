@@ -21,6 +21,16 @@ test "a line has a role, an id, a label, references and states" {
     }
 }
 
+test "a role can begin with a letter from A to Z, and with nothing else" {
+  rest = each("", "button", " button", "-2_b hidden")
+  for code in 0..0x3000 {
+    c = Char.of(u32(code)) else continue
+    if c.is_space() { continue }  // It would be indentation.
+    is_letter = "abcdefghijklmnopqrstuvwxyz".contains("{c.lower_ascii()}")
+    expect (c, problem("{c}{rest}") == "no problem") == (c, is_letter)
+  }
+}
+
 test "ARIA's own spelling means the same" {
   expect parsed(`Button id="Go" aria-label=Go ARIA-labelledby="a #b" aria-hidden="false"`)
     == parsed(`button #Go "Go" labeledby=a,b`)
@@ -86,7 +96,7 @@ test "an id after # may have stray punctuation, since it isn't after =" {
 }
 
 test "a syntax error is reported ahead of a slip, wherever the two are" {
-  slip = each("img alt=''", "img level=2,")
+  slip = each("img alt=''", "img level=2,", "- button")
   expect problem("{slip} [checked]") == "expected an attribute, but found [checked]"
   expect parse_dump("{slip}\nbutton \"Go") fails SyntaxError { line: 2, .. }
   expect parse_dump("main\n{slip}\n{slip}") fails SyntaxError { line: 2, .. }
