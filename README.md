@@ -80,6 +80,7 @@ role, or `text` for plain text, and then any of these:
 
 Roles and attributes can be in either case, and an attribute can start with `aria-`. Ids have to
 match exactly. A dump is refused, with the line's number, if any element, even a hidden one, has:
+- A role that doesn't begin with a letter from A to Z, as in `- button`.
 - A value after `=` that isn't in straight double quotes, and begins with one of `' ‘ ’ “ ”` or ends in
   a comma, as in `alt=''` or `describedby=a, b`. `title=Don't` and `value=1,000` are accepted.
 - A bare `for`, `alt`, `title` or `placeholder`.

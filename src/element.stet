@@ -48,6 +48,10 @@ pub fn parse_element(text: Str, line: Int) -> ParsedLine {
 
   var element = Element { line, role: role.lower_ascii() }, keys = Set<Text>()
   var slip: Text? = none
+  if not role[0].is_letter() {
+    slip = "a role must begin with a letter from A to Z, but found {role}"
+  }
+
   loop {
     gap = input.eat_chars_while(c => c.is_space())
     if input.is_at_end() { break }
