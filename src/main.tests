@@ -509,3 +509,10 @@ test "a bulleted list doesn't pass as having no unnamed control" with scenarios 
       == refused("line 1: a role must begin with a letter from A to Z, but found -")
   })
 }
+
+test "a bare value isn't read as the word true" with scenarios {
+  with_tool(() => {
+    expect run_command("", input: "form\n  textbox \"Email\" value\n")
+      == refused("line 2: value needs a value, as in value=x")
+  })
+}
