@@ -96,7 +96,7 @@ test "an id after # may have stray punctuation, since it isn't after =" {
 }
 
 test "a syntax error is reported ahead of a slip, wherever the two are" {
-  slip = each("img alt=''", "img level=2,", "- button")
+  slip = each("img alt=''", "img level=2,", "- button", "textbox value")
   expect problem("{slip} [checked]") == "expected an attribute, but found [checked]"
   expect parse_dump("{slip}\nbutton \"Go") fails SyntaxError { line: 2, .. }
   expect parse_dump("main\n{slip}\n{slip}") fails SyntaxError { line: 2, .. }

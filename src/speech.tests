@@ -1,4 +1,5 @@
 import ./element { parse_element }
+import ./helpers { printed }
 
 fn said(line: Str) -> Text {
   element = parse_element(line, 1).element
@@ -59,6 +60,21 @@ test "an attribute that holds words says them in the same way, whatever they are
     for token in "True False Mixed Undefined None On Off Yes No 0 1".words() {
       for word in ["{token}", token.lower_ascii(), token.upper_ascii()] {
         expect said("slider {key}={word}") == ordinary.replace("Warm", word)
+      }
+    }
+  }
+}
+
+test "a bare state is refused if it holds words, and otherwise puts no words in the report" {
+  rest = each("", " hidden")
+  for key in known_states {
+    for written in ["{key}", "ARIA-{key.upper_ascii()}"] {
+      dump = "slider {written}{rest}"
+      outcome = printed(dump) catch e { e.message }
+      if keys_with_words.words().has(key) {
+        expect outcome == "{key} needs a value, as in {key}=x"
+      } else {
+        expect outcome.starts_with("Transcript") and not outcome.contains(`"`)
       }
     }
   }
