@@ -74,12 +74,11 @@
 - An attribute that holds words is read as it's written, quoted and escaped, even if it's empty,
   "true", "false" or "mixed". Those are value, title, placeholder, description, valuetext,
   roledescription, keyshortcuts, braillelabel, brailleroledescription, colindextext and rowindextext.
-- A bare id, label, labelledby, owns, for, alt, title or placeholder is a syntax error.
 - A syntax error, an attribute that's given twice or indentation that doesn't line up refuses the
   whole dump, with the line's number. An empty dump gives an empty report.
 - Only a dump's first mistake is reported, and a slip only if it has no other. A slip is a role that
-  begins with a digit, `-` or `_`, or a stray quote or comma in an unquoted value, apart from a comma
-  that ends a labelledby or an owns.
+  begins with a digit, `-` or `_`; a stray quote or comma in an unquoted value, apart from a comma
+  that ends a labelledby or an owns; or a bare attribute that holds words but can't name an element.
 - An id that's written with `#` isn't checked for stray punctuation, so `#a,` is the id `a`.
 - Lines end with LF or CR LF. Any other line break, such as a lone CR or U+2028, refuses the dump if
   it's in an element's indentation, between the parts of a line or in the middle of a comment.

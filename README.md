@@ -83,7 +83,8 @@ match exactly. A dump is refused, with the line's number, if any element, even a
 - A role that doesn't begin with a letter from A to Z, as in `- button`.
 - A value after `=` that isn't in straight double quotes, and begins with one of `' ‘ ’ “ ”` or ends in
   a comma, as in `alt=''` or `describedby=a, b`. `title=Don't` and `value=1,000` are accepted.
-- A bare `for`, `alt`, `title` or `placeholder`.
+- A bare `id`, `for`, `labelledby` or `owns`, or a bare attribute that holds words, such as `label`,
+  `alt`, `title`, `placeholder`, `value` or `description`.
 
 The controls are button, checkbox, combobox, link, listbox, menuitem, menuitemcheckbox,
 menuitemradio, option, radio, searchbox, slider, spinbutton, switch, tab, textbox and treeitem. Of

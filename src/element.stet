@@ -5,6 +5,12 @@ import unicode
 // A state that's written without a value, such as `checked`, has the value "true".
 pub data State { key: Text, value: Text }
 
+// These hold a page's own words, so "False" or "Mixed" is something to say and not a setting.
+pub fn holds_words(key: Str) -> Bool {
+  key is "braillelabel" | "brailleroledescription" | "colindextext" | "description" | "keyshortcuts"
+    or key is "placeholder" | "roledescription" | "rowindextext" | "title" | "value" | "valuetext"
+}
+
 pub data Element {
   line: Int,
   role: Text,
@@ -111,11 +117,13 @@ fn parse_attribute(edit input: scan.Scanner, line: Int) -> Attribute {
   }
 
   if key is "alt" | "for" | "id" | "label" | "labelledby" | "owns" | "placeholder" | "title" {
-    fail SyntaxError { line, message: "{key} needs a value, as in {key}=x" }
+    fail SyntaxError { line, message: needs_value(key) }
   }
 
-  Attribute { key, value: "true" }
+  Attribute { key, value: "true", slip: if holds_words(key) { needs_value(key) } else { none } }
 }
+
+fn needs_value(key: Str) -> Text { "{key} needs a value, as in {key}=x" }
 
 // Other quotes would become part of an unquoted value, and so would a comma that follows it.
 fn stray_punctuation(key: Str, unquoted: Str) -> Text? {

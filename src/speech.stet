@@ -1,5 +1,5 @@
 // What a screen reader says for one element: its name, its role, and then its states.
-import ./element { Element, State }
+import ./element { Element, State, holds_words }
 import ./names { Source }
 import ./roles { kind_of }
 import ./shortening { ShownName }
@@ -51,12 +51,6 @@ fn spoken_state(state: State, source: Source?) -> Text? {
     "mixed" => "partly {state.key}"
     else => "{state.key} {state.value}"
   }
-}
-
-// These hold a page's own words, so "False" or "Mixed" is something to say and not a setting.
-fn holds_words(key: Str) -> Bool {
-  key is "braillelabel" | "brailleroledescription" | "colindextext" | "description" | "keyshortcuts"
-    or key is "placeholder" | "roledescription" | "rowindextext" | "title" | "value" | "valuetext"
 }
 
 // These hold ids, which nobody hears, and they change neither a name nor the reading order.
