@@ -1,8 +1,7 @@
 # Notes
 
 ## Open questions about the spec
-- Should a text still be read with a line whose name `--max-words` has cut it out of? The ticket for
-  that option doesn't say. Rule 7 says no, so the text shows its whole name on its own line.
+None.
 
 ## Rules that must always hold
 1. Every visible element is read exactly once, whatever the ownership links say.

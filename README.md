@@ -56,10 +56,20 @@ Unnamed controls (1)
   line 8   button #close
 ```
 
-A last section of warnings appears if a reference, a `for` or a link had no effect, an id is
-repeated, a role or an attribute is unknown, a control is named only by its title or placeholder, or
-a field is named in a way that a browser wouldn't accept. Warnings don't change the exit code. A
-hidden element's role, name, references and `for` aren't checked.
+A last section lists any warnings, which don't change the exit code. Any element gets one for a
+repeated id, an unknown attribute or an `owns` link that's ignored. A visible one also does if:
+- Its role is unknown.
+- It's a control whose name's source is `title` or `placeholder`, or a field whose name's source is
+  `children's text`.
+- An id in its labelledby is missing, supplies no text, or is that of another element with a
+  labelledby.
+- It has a `for` and isn't a label, or the id is missing, or a label can't name that element's role.
+
+Nothing else gets a warning. These limits can mislead:
+- A space ends an unquoted value, so `title=Show hidden` hides its element.
+- A reference to a field, or to something around it, can name it by its own content, with no warning.
+- A value never names a button.
+- A dump with no controls, even an empty one, exits with 0.
 
 ## The dump
 A dump is UTF-8, with one element on each line, indented under its parent by spaces or tabs. Blank

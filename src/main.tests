@@ -516,3 +516,19 @@ test "a bare value isn't read as the word true" with scenarios {
       == refused("line 2: value needs a value, as in value=x")
   })
 }
+
+test "the limits that README.md states give no warning" with scenarios {
+  (dump, exit_code, shown) = each(
+    ("button title=Show hidden", 0, "Transcript (0)"),
+    ("textbox #t labelledby=t\n text \"typed\"", 0, `"typed", textbox`),
+    ("group #g\n combobox labelledby=g\n  option \"France\"", 0, `"France", combobox`),
+    ("button value=Submit", 1, `(unnamed), button, value "Submit"`),
+    ("main", 0, "Unnamed controls (0)"),
+  )
+
+  with_tool(() => {
+    run = run_command("", input: dump)
+    expect run.exit_code == exit_code and run.stdout.contains(shown)
+    expect not run.stdout.contains("Warnings")
+  })
+}
