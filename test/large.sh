@@ -139,3 +139,13 @@ check cut_from_every_name 400000 0 'n = 200000
   for (i = 0; i < n; i++) print "button #b" i " labelledby=a,z owns=b" (i + 1) "\n  text labelledby=a,z"' \
   --max-words=1
 check_folded 0
+
+# Each item is named by its own text alone, so a deep tree's report is no longer than a flat one's.
+check deep_tree 600000 0 'for (i = 0; i < 200000; i++) {
+  print "treeitem #t" i "\n  text \"w\"\n  group owns=t" (i + 1)
+}'
+[ "$(grep -c '^    - "w" is text' out)" = 200000 ] || { echo "a subtree names its parent"; exit 1; }
+
+check icon_buttons_with_menus 600000 150000 'for (i = 0; i < 150000; i++) {
+  print "button owns=m" i "\n  img\nmenu #m" i "\n  menuitem \"Cut\""
+}'
