@@ -59,6 +59,8 @@ pub fn parse_element(text: Str, line: Int) -> ParsedLine {
   }
 
   loop {
+    decreases input.remaining()
+
     gap = input.eat_chars_while(c => c.is_space())
     if input.is_at_end() { break }
     refuse_line_breaks(gap, line)
@@ -90,6 +92,8 @@ pub fn refuse_line_breaks(text: Str, line: Int) {
 }
 
 fn parse_attribute(edit input: scan.Scanner, line: Int) -> Attribute {
+  claim input.remaining() <= (old input).remaining()
+
   if input.eat("#") {
     return Attribute { key: "id", value: parse_value(edit input, line) }
   }
