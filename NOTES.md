@@ -24,61 +24,47 @@ None.
 13. Every visible element's spoken states are on its line of the transcript.
 
 ## Other rules
-- Dumps have the format that README.md defines. A browser's or a platform's own dump has to be
-  converted first.
-- A field, such as a textbox, a listbox or a slider, is named by its children if no other source
-  names it. It then gets a warning, since a browser wouldn't name it so.
-- Label references don't chain: a referenced element supplies its own label, else what its children
-  supply, else its title, and never what it refers to in turn. That gets a warning if the referenced
-  element itself has a labelledby, but not if only something inside it does.
-- A label element supplies what it would to a reference, as if its target and all that's inside the
-  target weren't there. So its own labelledby isn't followed, a label inside its target supplies
-  nothing, even from a popup, and a wrapper that holds only the target supplies its title.
-- A reference straight to a popup or a subtree still leaves out the ones inside it, so a tree that
-  holds only treeitems supplies nothing.
-- A `for` that leads to a hidden control has a target, so it gets no warning. A hidden label without
-  `for` has no target, since nothing inside it is visible.
-- `alt` is the own label of an element whose label is missing or has nothing to say.
-- A title or a placeholder is only left out of the states if it's the source that's reported. It's
-  still a state if its words reach the name another way, as when an element refers to itself.
-- On one line, a warning about the name's source comes before those about labelledby, for and owns,
-  which are in that order.
-- Ownership links are followed in the order that they're written. One is ignored if its target is
-  missing or already owned, if either end is hidden, or if it would put an element inside itself.
-- An owned element adds its text to its owner's name, and not to its written parent's.
-- If an id is repeated, references go to the first element that has it.
+These are the ones that neither SPEC.md nor README.md gives.
+
+### Reading a dump
+- A syntax error refuses the whole dump. That includes an attribute that's given twice, and
+  indentation that doesn't line up.
+- Only one mistake is reported: the first syntax error, or else the first slip. A slip is a role that
+  begins with a digit, `-` or `_`; a stray quote or comma in an unquoted value, apart from a comma
+  that ends a labelledby or an owns; or a bare attribute that holds words but can't name an element.
+- Punctuation in an id that's written with `#` is no slip, and `#a,` is the id `a`.
+- Lines end with LF or CR LF. Any other line break, such as a lone CR or U+2028, is a syntax error if
+  it's in an element's indentation, between the parts of a line or in the middle of a comment.
+
+### Names
+- Names and the transcript go by the tree as it is once ownership links are followed. So an owned
+  element adds its words to its owner's name, and not to its written parent's.
+- A child adds its own name to its parent's words, from any source. A container with no name, or
+  only a title, adds what its children do, and its title only if they add nothing.
+- References don't chain. What an element supplies never comes from its own labelledby, or from that
+  of anything inside it. So it may refer to itself, and supplies what it would to any other element.
 - Hidden text only counts inside a referenced element or a label element that's hidden itself.
-- A child adds its own name to its parent's text, from any source. A container adds its title only
-  if its children add nothing.
-- Besides controls, only text, headings, cells, headers and tooltips are named by their children.
-- An element may refer to itself, and supplies what it would to any other reference.
-- No element is heard twice in one name. The parts of a name are joined by single spaces.
-- Runs of spaces in a label become one.
-- Values and descriptions never become part of a name, and only a field's placeholder does.
-- A text can be read with a line wherever that line's name came from. What's around it is judged
-  after ownership links are followed.
-- A dialog, group or other container is read through, so a text inside it that labels it is still
-  read in full. An image or an unknown role counts as a container.
-- A text that's shown as read with another line shows no name, so nothing is read with it in turn.
-- A text that has both its own words and a labelledby is judged by its name, like any other.
-- A shortened name only shows the parts that it has every word of. A text with any other part is read
-  with a line further out that shows them all, or else shows its whole name.
-- For `--max-words`, any Unicode space separates words, even a no-break or an ideographic one. An
-  icon font's glyph or a zero-width character that stands between spaces is a word.
-- If `--max-words` is repeated, the last one counts, and each has to have a valid N.
-- An element with nothing to say is shown as `(silent …)`.
-- Plain text isn't listed as its own name's source.
-- A state that's false is silent, apart from checked, pressed, selected and expanded. References
-  other than labelledby, for and owns, such as describedby, are accepted and have no effect.
+- A label inside its own target supplies nothing to it, even from a popup.
+- No element is heard twice in one name. A single space stands between its parts, and for each run of
+  spaces within one.
+
+### States
+- A state that's false is silent, apart from checked, pressed, selected and expanded.
+- References other than labelledby, for and owns, such as describedby, are silent and have no effect.
 - An attribute that holds words is read as it's written, quoted and escaped, even if it's empty,
   "true", "false" or "mixed". Those are value, title, placeholder, description, valuetext,
   roledescription, keyshortcuts, braillelabel, brailleroledescription, colindextext and rowindextext.
-- A syntax error, an attribute that's given twice or indentation that doesn't line up refuses the
-  whole dump, with the line's number. An empty dump gives an empty report.
-- Only a dump's first mistake is reported, and a slip only if it has no other. A slip is a role that
-  begins with a digit, `-` or `_`; a stray quote or comma in an unquoted value, apart from a comma
-  that ends a labelledby or an owns; or a bare attribute that holds words but can't name an element.
-- An id that's written with `#` isn't checked for stray punctuation, so `#a,` is the id `a`.
-- Lines end with LF or CR LF. Any other line break, such as a lone CR or U+2028, refuses the dump if
-  it's in an element's indentation, between the parts of a line or in the middle of a comment.
+- A title or a placeholder is only left out of the states if it's the source that's reported. It's
+  still a state if its words reach the name another way, as when an element refers to itself.
+
+### Shortening
+- Any Unicode space separates words, even a no-break or an ideographic one. An icon font's glyph or a
+  zero-width character that stands between spaces is a word.
+- If `--max-words` is repeated, the last one counts, and each has to have a valid N.
+
+### The report
+- An element with nothing to say is shown as `(silent …)`.
+- A text that's read with another line shows no name, so nothing is read with it in turn.
+- On one line, a warning about the name's source comes before those about labelledby, for and owns,
+  which are in that order.
 - Control characters and direction marks are printed as `\u{…}`.

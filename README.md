@@ -98,7 +98,9 @@ match exactly. A dump is refused, with the line's number, if any element, even a
 
 The controls are button, checkbox, combobox, link, listbox, menuitem, menuitemcheckbox,
 menuitemradio, option, radio, searchbox, slider, spinbutton, switch, tab, textbox and treeitem. Of
-those, the fields are combobox, listbox, searchbox, slider, spinbutton and textbox.
+those, the fields are combobox, listbox, searchbox, slider, spinbutton and textbox. Any other role
+is a container, even `img` or an unknown one, apart from text, heading, cell, gridcell, columnheader,
+rowheader and tooltip.
 
 ## Names
 A name comes from the first of these sources that has something to say:
@@ -174,8 +176,8 @@ without spaces, as in Japanese, is one word.
 Plain text, roles and states are never shortened. The name sources still give each name in full, and
 the unnamed controls, the warnings and the exit code don't change.
 
-A text is only read with a line that still shows all its words, so one that's cut from a name appears
-in full on its own line. With `--max-words 3`:
+A text is only read with a line that still shows all its words. One that's cut from every name around
+it appears in full on its own line. With `--max-words 3`:
 
 ```
 line 1  "Save and continue" (+1 word), button
