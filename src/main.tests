@@ -532,3 +532,88 @@ test "the limits that README.md states give no warning" with scenarios {
     expect not run.stdout.contains("Warnings")
   })
 }
+
+test "a dump may have a byte-order mark, CR LF, tabs, comments and ARIA's spelling" with scenarios {
+  lines = [
+    "\u{feff}// From a bug report",
+    `FORM aria-label="Pay"`,
+    "",
+    "\tTextBox aria-labelledby=\"card\" ARIA-required // why",
+    "\ttext id=card \"Card number\" aria-hidden=true",
+    "\tbutton id=pay",
+    "",
+  ]
+
+  stdout = """
+    Transcript (3)
+      line 2  "Pay", form
+      line 4  "Card number", textbox, required
+      line 6  (unnamed), button
+
+    Name sources (2)
+      line 2  form: "Pay" from own label
+      line 4  textbox: "Card number" from referenced label
+        - "Card number" is hidden text #card on line 5
+
+    Unnamed controls (1)
+      line 6  button #pay
+
+    """
+
+  with_tool(() => {
+    expect run_command("-", input: lines.join("\r\n")) == CommandResult { exit_code: 1, stdout }
+  })
+}
+
+test "neither a label in a control's own popup nor a tree's items name the control" with scenarios {
+  dump = """
+    button #b
+      dialog
+        label "Pick" for=b
+    button labelledby=t
+    tree #t
+      treeitem "Docs"
+    """
+
+  stdout = """
+    Transcript (6)
+      line 1  (unnamed), button
+      line 2  dialog
+      line 3  "Pick", label
+      line 4  (unnamed), button
+      line 5  tree
+      line 6  "Docs", treeitem
+
+    Name sources (2)
+      line 3  label: "Pick" from own label
+      line 6  treeitem: "Docs" from own label
+
+    Unnamed controls (2)
+      line 1  button #b
+      line 4  button
+
+    Warnings (1)
+      line 4  labelledby #t supplies no text
+
+    """
+
+  with_tool(() => {
+    expect run_command("", input: dump) == CommandResult { exit_code: 1, stdout }
+  })
+}
+
+test "a bare title is reported ahead of earlier slips, but a bare value isn't" with scenarios {
+  with_tool(() => {
+    expect run_command("", input: "img alt=''\ntextbox \"Email\" value\nbutton title\n")
+      == refused("line 3: title needs a value, as in title=x")
+    expect run_command("", input: "main\n  heading level=2, value\n  - button\n")
+      == refused("line 2: the value of level can't end in a comma unless it's quoted")
+  })
+}
+
+test "a line that's indented between two levels gets no parent by a guess" with scenarios {
+  with_tool(() => {
+    expect run_command("", input: "form\n    textbox \"Name\"\n  button \"Send\"\n")
+      == refused("line 3: the indentation doesn't line up with the lines above")
+  })
+}

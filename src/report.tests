@@ -453,3 +453,22 @@ test "a placeholder or a description can't pass for a state" {
 
     """
 }
+
+test "the states of a text that's read with another line are escaped too" {
+  dump = """
+    button value="a\\nb"
+      text "Go\u{1b}[2J" description="x\u{202e}y"
+    """
+
+  expect printed(dump).lines() == [
+    `Transcript (2)`,
+    `  line 1  "Go\u{001b}[2J", button, value "a\u{000a}b"`,
+    `  line 2  (text read with line 1), description "x\u{202e}y"`,
+    "",
+    `Name sources (1)`,
+    `  line 1  button: "Go\u{001b}[2J" from children's text`,
+    `    - "Go\u{001b}[2J" is text on line 2`,
+    "",
+    `Unnamed controls (0)`,
+  ]
+}

@@ -1,4 +1,5 @@
 import ./dump { parse_dump }
+import ./helpers { printed }
 import ./tree { Tree }
 
 fn warned(text: Str) -> List<Text> {
@@ -45,4 +46,73 @@ test "a visible for that gives no target, with the first reason that applies" {
     "3: for #l is ignored: a label can't name that role",
   ]
   expect warned("label for=a\nlabel for=b\nmeter #a\nswitch #b hidden").is_empty()
+}
+
+test "each ownership link that's ignored says why" {
+  dump = """
+    group #a owns=b,gone,h
+    group #b owns=a
+      button "Go"
+    main owns=b
+    note #h hidden owns=a
+    link #b "Help"
+    """
+
+  expect printed(dump) == """
+    Transcript (5)
+      line 1  group
+      line 2  group
+      line 3  "Go", button
+      line 4  main
+      line 6  "Help", link
+
+    Name sources (2)
+      line 3  button: "Go" from own label
+      line 6  link #b: "Help" from own label
+
+    Unnamed controls (0)
+
+    Warnings (6)
+      line 1  owns #gone is ignored: no element has that id
+      line 1  owns #h is ignored: that element is hidden
+      line 2  owns #a is ignored: it would put an element inside itself
+      line 4  owns #b is ignored: an earlier link owns that element
+      line 5  owns #a is ignored: the owner is hidden
+      line 6  #b is already the id of line 2, which references use
+
+    """
+}
+
+test "what gets a warning is still read" {
+  dump = """
+    checkbox "All" checked=mixed disabled=false
+    button "More" expanded=false pressed=false hiden
+    buton
+    listbox
+      option "Red" selected=false
+    """
+
+  expect printed(dump) == """
+    Transcript (5)
+      line 1  "All", checkbox, partly checked
+      line 2  "More", button, collapsed, not pressed, hiden
+      line 3  buton
+      line 4  "Red", listbox
+      line 5  "Red", option, not selected
+
+    Name sources (4)
+      line 1  checkbox: "All" from own label
+      line 2  button: "More" from own label
+      line 4  listbox: "Red" from children's text
+        - "Red" is option on line 5
+      line 5  option: "Red" from own label
+
+    Unnamed controls (0)
+
+    Warnings (3)
+      line 2  hiden isn't a known attribute, so it's taken as a state
+      line 3  buton isn't a known role, so it isn't checked for a name
+      line 4  a browser wouldn't name this listbox from its children's text
+
+    """
 }
