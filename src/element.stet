@@ -1,15 +1,10 @@
 // One line of a dump, such as `button #save "Save" labelledby=title disabled`.
 import scan
 import unicode
+import ./attributes { AttributeKind, attribute_kind, standard_key }
 
 // A state that's written without a value, such as `checked`, has the value "true".
 pub data State { key: Text, value: Text }
-
-// These hold a page's own words, so "False" or "Mixed" is something to say and not a setting.
-pub fn holds_words(key: Str) -> Bool {
-  key is "braillelabel" | "brailleroledescription" | "colindextext" | "description" | "keyshortcuts"
-    or key is "placeholder" | "roledescription" | "rowindextext" | "title" | "value" | "valuetext"
-}
 
 pub data Element {
   line: Int,
@@ -38,7 +33,7 @@ pub data SyntaxError { line: Int, message: Text }
 // the message for the line's first one.
 pub data ParsedLine { element: Element, slip: Text? }
 
-data Attribute { key: Text, value: Text, slip: Text? = none }
+data Attribute { key: Text, kind: AttributeKind, value: Text, slip: Text? = none }
 
 const word_chars = ascii_set_where(c => c is 'a'..='z' | 'A'..='Z' | '0'..='9' | '-' | '_')
 
@@ -77,7 +72,7 @@ pub fn parse_element(text: Str, line: Int) -> ParsedLine {
     key = attribute.key
     if keys.has(key) { fail SyntaxError { line, message: "{key} is given twice" } }
     keys.add(key)
-    element.set(key, attribute.value)
+    element.set(attribute)
     if slip is none { slip = attribute.slip }
   }
 
@@ -95,11 +90,11 @@ fn parse_attribute(edit input: scan.Scanner, line: Int) -> Attribute {
   claim input.remaining() <= (old input).remaining()
 
   if input.eat("#") {
-    return Attribute { key: "id", value: parse_value(edit input, line) }
+    return Attribute { key: "id", kind: :id, value: parse_value(edit input, line) }
   }
 
   if input.peek() == '"' {
-    return Attribute { key: "label", value: parse_value(edit input, line) }
+    return Attribute { key: "label", kind: :label, value: parse_value(edit input, line) }
   }
 
   key = standard_key(input.eat_while(word_chars))
@@ -107,24 +102,30 @@ fn parse_attribute(edit input: scan.Scanner, line: Int) -> Attribute {
     fail SyntaxError { line, message: "expected an attribute, but found {next_word(input)}" }
   }
 
+  kind = attribute_kind(key)
   if input.eat("=") {
     is_quoted = input.peek() == '"'
     value = parse_value(edit input, line)
 
     // A space ends an unquoted list, so the id after `a, ` would pass for a state.
-    if key is "labelledby" | "owns" and not is_quoted and value.ends_with(",") {
+    if kind is :labelled_by | :owns and not is_quoted and value.ends_with(",") {
       fail SyntaxError { line, message: "a list of ids can't end in a comma" }
     }
 
     slip = if is_quoted { none } else { stray_punctuation(key, value) }
-    return Attribute { key, value, slip }
+    return Attribute { key, kind, value, slip }
   }
 
-  if key is "alt" | "for" | "id" | "label" | "labelledby" | "owns" | "placeholder" | "title" {
+  if kind is :id | :label_for | :labelled_by | :owns | :label | :alt | :title | :placeholder {
     fail SyntaxError { line, message: needs_value(key) }
   }
 
-  Attribute { key, value: "true", slip: if holds_words(key) { needs_value(key) } else { none } }
+  Attribute {
+    key,
+    kind,
+    value: "true",
+    slip: if kind == :other_words { needs_value(key) } else { none },
+  }
 }
 
 fn needs_value(key: Str) -> Text { "{key} needs a value, as in {key}=x" }
@@ -138,12 +139,6 @@ fn stray_punctuation(key: Str, unquoted: Str) -> Text? {
   } else {
     none
   }
-}
-
-fn standard_key(written: Str) -> Text {
-  lower = written.lower_ascii()
-  key = lower.trim_prefix("aria-")
-  if key == "labeledby" { "labelledby" } else { key }
 }
 
 fn parse_value(edit input: scan.Scanner, line: Int) -> Text {
@@ -178,24 +173,25 @@ fn next_word(input: scan.Scanner) -> Text {
   if word.is_empty() { "nothing" } else { word }
 }
 
-fn Element.set(edit self, key: Str, value: Str) {
-  match key {
-    "id" | "for" => {
+fn Element.set(edit self, attribute: Attribute) {
+  Attribute { key, kind, value, .. } = attribute
+  match kind {
+    :id | :label_for => {
       [id] = split_ids(value) else fail SyntaxError { line: @line, message: "expected one id" }
-      if key == "id" { @id = id } else { @label_for = id }
+      if kind == :id { @id = id } else { @label_for = id }
     }
-    "label" => if tidied(value) is some(label) { @label = label }
-    "alt" => if @label is none { @label = tidied(value) }
-    "labelledby" => @labelled_by = split_ids(value)
-    "owns" => @owns = split_ids(value)
-    "hidden" => @is_marked_hidden = match value.lower_ascii() {
+    :label => if tidied(value) is some(label) { @label = label }
+    :alt => if @label is none { @label = tidied(value) }
+    :labelled_by => @labelled_by = split_ids(value)
+    :owns => @owns = split_ids(value)
+    :hidden => @is_marked_hidden = match value.lower_ascii() {
       "true" => true
       "false" => false
       else => fail SyntaxError { line: @line, message: "hidden must be true or false" }
     }
-    else => {
-      if key == "title" { @title = tidied(value) }
-      if key == "placeholder" { @placeholder = tidied(value) }
+    :title | :placeholder | :other_words | :other_reference | :setting | :unknown => {
+      if kind == :title { @title = tidied(value) }
+      if kind == :placeholder { @placeholder = tidied(value) }
       @states.push(State { key, value })
     }
   }

@@ -1,5 +1,6 @@
 // What a screen reader says for one element: its name, its role, and then its states.
-import ./element { Element, State, holds_words }
+import ./attributes { attribute_kind }
+import ./element { Element, State }
 import ./names { Source }
 import ./roles { kind_of }
 import ./shortening { ShownName }
@@ -36,11 +37,16 @@ pub fn spoken_states(element: Element, source: Source?) -> List<Text> {
 }
 
 fn spoken_state(state: State, source: Source?) -> Text? {
-  if state.key == "title" and source == :title { return none }
-  if state.key == "placeholder" and source == :placeholder { return none }
-  if holds_words(state.key) { return "{state.key} {quoted(state.value)}" }
-  if is_other_reference(state.key) { return none }
+  match attribute_kind(state.key) {
+    :title if source == :title => none
+    :placeholder if source == :placeholder => none
+    :title | :placeholder | :other_words => "{state.key} {quoted(state.value)}"
+    :other_reference => none
+    else => spoken_setting(state)
+  }
+}
 
+fn spoken_setting(state: State) -> Text? {
   match state.value.lower_ascii() {
     "true" => state.key
     "false" => match state.key {
@@ -52,22 +58,3 @@ fn spoken_state(state: State, source: Source?) -> Text? {
     else => "{state.key} {state.value}"
   }
 }
-
-// These hold ids, which nobody hears, and they change neither a name nor the reading order.
-fn is_other_reference(key: Str) -> Bool {
-  key is "activedescendant" | "controls" | "describedby" | "details" | "errormessage" | "flowto"
-}
-
-pub fn is_known_state(key: Str) -> Bool { known_states.has(key) or is_other_reference(key) }
-
-// ARIA's states and properties, and a few that browsers' dumps have.
-const known_states: Set<Text> = Set.of(
-  """
-    atomic autocomplete braillelabel brailleroledescription busy checked colcount colindex
-    colindextext collapsed colspan current description disabled editable expanded focusable focused
-    haspopup invalid keyshortcuts level live modal multiline multiselectable orientation placeholder
-    posinset pressed readonly relevant required roledescription rowcount rowindex rowindextext
-    rowspan selected setsize sort title value valuemax valuemin valuenow valuetext visited
-    """.words()
-    .map(key => "{key}")
-)

@@ -1,3 +1,4 @@
+import ./attributes { AttributeKind }
 import ./element { parse_element }
 import ./helpers { printed }
 
@@ -38,7 +39,7 @@ test "a state that's off is only said where a user would hear it" {
 
 test "the ids in other references are never said" {
   key = each("activedescendant", "controls", "describedby", "details", "errormessage", "flowto")
-  expect said("list {key}=x") == "list" and is_known_state(key)
+  expect said("list {key}=x") == "list" and attribute_kind(key) != :unknown
 }
 
 test "a slider's or a field's words aren't taken for a state that's on or off" {
@@ -67,7 +68,9 @@ test "an attribute that holds words says them in the same way, whatever they are
 
 test "a bare state is refused if it holds words, and otherwise puts no words in the report" {
   rest = each("", " hidden")
-  for key in known_states {
+  for key in AttributeKind.all.flat_map(kind => kind.keys.words().list()) {
+    is_state = key is not "id" | "for" | "labelledby" | "owns" | "label" | "alt" | "hidden"
+    if not is_state { continue }
     for written in ["{key}", "ARIA-{key.upper_ascii()}"] {
       dump = "slider {written}{rest}"
       outcome = printed(dump) catch e { e.message }

@@ -1,10 +1,10 @@
 // What in a dump had no effect, or not the effect that its author may expect.
+import ./attributes { attribute_kind }
 import ./dump { Dump }
 import ./element { Element }
 import ./names { Names }
 import ./ownership { Ownership }
 import ./roles { is_labelable, kind_of }
-import ./speech { is_known_state }
 
 pub data Warning { element: Size, message: Text }
 
@@ -40,7 +40,7 @@ fn element_warnings(dump: Dump, names: Names, index: Size) -> List<Text> {
 
   // This catches a misspelled `hidden`, and a label or a list of ids that lacks its quotes.
   for state in element.states {
-    if not is_known_state(state.key) {
+    if attribute_kind(state.key) == :unknown {
       messages.push("{state.key} isn't a known attribute, so it's taken as a state")
     }
   }
