@@ -1,6 +1,7 @@
 // A dump as it's written: its elements in order, and which is indented under which.
 import unicode
-import ./element { Element, ParsedLine, SyntaxError, parse_element, refuse_line_breaks }
+import ./element { Element, parse_element, refuse_line_breaks }
+import ./mistakes { Mistake, Mistakes }
 
 // Other modules refer to an element by its index in `elements`.
 pub type Dump {
@@ -58,9 +59,8 @@ pub fn parse_dump(text: Str) -> Dump {
   claim if succeeds {
     every element in result.elements {
       1 <= element.line <= lines.size
-        and if parse_element(split_indent(lines[element.line - 1]).1, element.line) returns parsed {
-          element == parsed.element
-        }
+        and parse_element(split_indent(lines[element.line - 1]).1, element.line) returns parsed
+        and element == parsed
     }
   }
 
@@ -74,21 +74,20 @@ pub fn parse_dump(text: Str) -> Dump {
   claim terminates
   claim never panics
 
-  var dump = Dump {}, open = List<Open>()
-  var first_slip: SyntaxError? = none
+  var dump = Dump {}, open = List<Open>(), mistakes = Mistakes()
   for at, whole_line in text.trim_prefix("\u{feff}").lines() {
     invariant every element in dump.elements {
       1 <= element.line <= at
-        and if parse_element(split_indent(lines[element.line - 1]).1, element.line) returns parsed {
-          element == parsed.element
-        }
+        and parse_element(split_indent(lines[element.line - 1]).1, element.line) returns parsed
+        and element == parsed
     }
 
-    invariant every done in 0..at {
+    invariant mistakes.first_slip is not none or every done in 0..at {
       is_skipped(split_indent(lines[done]).1) or dump.elements.any(each => each.line == done + 1)
     }
 
-    invariant every above in open { above.index < dump.elements.size }
+    invariant mistakes.first_slip is not none
+      or every above in open { above.index < dump.elements.size }
 
     line = at + 1
     (indent, content) = split_indent(whole_line)
@@ -99,15 +98,18 @@ pub fn parse_dump(text: Str) -> Dump {
 
     refuse_line_breaks(indent, line)
     close_down_to_parent(edit open, indent, line)
-    index = dump.elements.size
-    ParsedLine { element, slip } = parse_element(content, line)
-    if first_slip is none and slip is some(message) { first_slip = SyntaxError { line, message } }
-    dump.add(element, open.last()?.index)
-    open.push(Open { index, indent })
+    parent = open.last()?.index
+    open.push(Open { index: dump.elements.size, indent })
+    element = parse_element(content, line) catch mistake {
+      mistakes.add(mistake)
+      continue
+    }
+
+    // After a slip, the rest is only read to look for a syntax error.
+    if mistakes.first_slip is none { dump.add(element, parent) }
   }
 
-  // A slip refuses the dump too, but a line that can't be read at all is reported ahead of it.
-  if first_slip is some(error) { fail error }
+  mistakes.finish()
   dump
 }
 
@@ -123,6 +125,6 @@ fn close_down_to_parent(edit open: List<Open>, indent: Str, line: Int) {
   if indent.size > above.indent.size and indent.starts_with(above.indent) { return }
 
   sibling = open.find_last_where(each => each.indent == indent)
-    else fail SyntaxError { line, message: "the indentation doesn't line up with the lines above" }
+    else fail Mistake { line, message: "the indentation doesn't line up with the lines above" }
   open.truncate(sibling)
 }

@@ -15,7 +15,7 @@ test "blank lines, comments, CR LF and a byte-order mark are skipped, but lines 
 
 test "indentation that doesn't line up is refused" {
   text = each("a\n    b\n  c", "a\n\tb\n    c", " a\n b\nc")
-  expect parse_dump(text) fails SyntaxError { line: 3, .. }
+  expect parse_dump(text) fails Mistake { line: 3, .. }
 }
 
 test "whatever is inside a hidden element is hidden" {
@@ -36,9 +36,10 @@ test "another kind of line break never merges, swallows or indents the element a
     each("", " ", "// why", "list", "list #a", `list "A"`, "list busy ", "list x=1", "list // why")
   indent = each("", "  ")
   for line_break in other_breaks {
-    expect parse_dump("main\n{first}{line_break}{indent}button\n") fails SyntaxError {
+    expect parse_dump("main\n{first}{line_break}{indent}button\n") fails Mistake {
       line: 2,
       message: "a line must end with LF or CR LF",
+      severity: :syntax_error,
     }
   }
 }

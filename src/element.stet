@@ -1,7 +1,8 @@
 // One line of a dump, such as `button #save "Save" labelledby=title disabled`.
 import scan
 import unicode
-import ./attributes { AttributeKind, attribute_kind, standard_key }
+import ./attributes { Attribute, Form, attribute_kind, standard_key }
+import ./mistakes { Mistake, Mistakes }
 
 // A state that's written without a value, such as `checked`, has the value "true".
 pub data State { key: Text, value: Text }
@@ -27,32 +28,25 @@ pub fn Element.role_and_id(self) -> Text {
   if @id is some(id) { "{@role} #{id}" } else { @role }
 }
 
-pub data SyntaxError { line: Int, message: Text }
-
-// A slip is something that can be read, but not as its author meant, such as `alt=''`. This has
-// the message for the line's first one.
-pub data ParsedLine { element: Element, slip: Text? }
-
-data Attribute { key: Text, kind: AttributeKind, value: Text, slip: Text? = none }
-
 const word_chars = ascii_set_where(c => c is 'a'..='z' | 'A'..='Z' | '0'..='9' | '-' | '_')
 
 // Reads a line whose indentation has been removed.
-pub fn parse_element(text: Str, line: Int) -> ParsedLine {
-  claim if succeeds { result.element.line == line }
+pub fn parse_element(text: Str, line: Int) -> Element {
+  claim if succeeds { result.line == line }
 
   var input = scan.new(text)
   role = input.eat_while(word_chars)
   if role.is_empty() {
-    fail SyntaxError { line, message: "expected a role, such as button" }
+    fail Mistake { line, message: "expected a role, such as button" }
+  }
+
+  var mistakes = Mistakes()
+  if not role[0].is_letter() {
+    message = "a role must begin with a letter from A to Z, but found {role}"
+    mistakes.add(Mistake { line, message, severity: :slip })
   }
 
   var element = Element { line, role: role.lower_ascii() }, keys = Set<Text>()
-  var slip: Text? = none
-  if not role[0].is_letter() {
-    slip = "a role must begin with a letter from A to Z, but found {role}"
-  }
-
   loop {
     decreases input.remaining()
 
@@ -65,24 +59,26 @@ pub fn parse_element(text: Str, line: Int) -> ParsedLine {
     }
 
     if gap.is_empty() {
-      fail SyntaxError { line, message: "expected a space before {next_word(input)}" }
+      fail Mistake { line, message: "expected a space before {next_word(input)}" }
     }
 
     attribute = parse_attribute(edit input, line)
-    key = attribute.key
-    if keys.has(key) { fail SyntaxError { line, message: "{key} is given twice" } }
-    keys.add(key)
+    if attribute.mistake(line) is some(mistake) { mistakes.add(mistake) }
+    if not keys.add(attribute.key) {
+      fail Mistake { line, message: "{attribute.key} is given twice" }
+    }
+
     element.set(attribute)
-    if slip is none { slip = attribute.slip }
   }
 
-  ParsedLine { element, slip }
+  mistakes.finish()
+  element
 }
 
 // An editor may start a new line at any of these, so one mustn't pass for a space or a comment.
 pub fn refuse_line_breaks(text: Str, line: Int) {
   if text.chars.any(c => c is '\u{b}' | '\u{c}' | '\r' | '\u{85}' | '\u{2028}' | '\u{2029}') {
-    fail SyntaxError { line, message: "a line must end with LF or CR LF" }
+    fail Mistake { line, message: "a line must end with LF or CR LF" }
   }
 }
 
@@ -90,62 +86,32 @@ fn parse_attribute(edit input: scan.Scanner, line: Int) -> Attribute {
   claim input.remaining() <= (old input).remaining()
 
   if input.eat("#") {
-    return Attribute { key: "id", kind: :id, value: parse_value(edit input, line) }
+    value = parse_value(edit input, line)
+    return Attribute { key: "id", kind: :id, value, form: :after_hash }
   }
 
   if input.peek() == '"' {
-    return Attribute { key: "label", kind: :label, value: parse_value(edit input, line) }
+    value = parse_value(edit input, line)
+    return Attribute { key: "label", kind: :label, value, form: :quoted }
   }
 
   key = standard_key(input.eat_while(word_chars))
   if key.is_empty() {
-    fail SyntaxError { line, message: "expected an attribute, but found {next_word(input)}" }
+    fail Mistake { line, message: "expected an attribute, but found {next_word(input)}" }
   }
 
   kind = attribute_kind(key)
-  if input.eat("=") {
-    is_quoted = input.peek() == '"'
-    value = parse_value(edit input, line)
+  if not input.eat("=") { return Attribute { key, kind, value: "true", form: :bare } }
 
-    // A space ends an unquoted list, so the id after `a, ` would pass for a state.
-    if kind is :labelled_by | :owns and not is_quoted and value.ends_with(",") {
-      fail SyntaxError { line, message: "a list of ids can't end in a comma" }
-    }
-
-    slip = if is_quoted { none } else { stray_punctuation(key, value) }
-    return Attribute { key, kind, value, slip }
-  }
-
-  if kind is :id | :label_for | :labelled_by | :owns | :label | :alt | :title | :placeholder {
-    fail SyntaxError { line, message: needs_value(key) }
-  }
-
-  Attribute {
-    key,
-    kind,
-    value: "true",
-    slip: if kind == :other_words { needs_value(key) } else { none },
-  }
-}
-
-fn needs_value(key: Str) -> Text { "{key} needs a value, as in {key}=x" }
-
-// Other quotes would become part of an unquoted value, and so would a comma that follows it.
-fn stray_punctuation(key: Str, unquoted: Str) -> Text? {
-  if unquoted.chars.first() is some('\'' | '‘' | '’' | '“' | '”') {
-    "the value of {key} begins with a quote, but not a straight double one"
-  } else if unquoted.ends_with(",") {
-    "the value of {key} can't end in a comma unless it's quoted"
-  } else {
-    none
-  }
+  form: Form = if input.peek() == '"' { :quoted } else { :unquoted }
+  Attribute { key, kind, value: parse_value(edit input, line), form }
 }
 
 fn parse_value(edit input: scan.Scanner, line: Int) -> Text {
   if not input.eat("\"") {
     word = input.eat_chars_while(c => not c.is_space() and c != '"')
     if word.is_empty() {
-      fail SyntaxError { line, message: "expected a value after = or #" }
+      fail Mistake { line, message: "expected a value after = or #" }
     }
 
     return word
@@ -154,14 +120,14 @@ fn parse_value(edit input: scan.Scanner, line: Int) -> Text {
   var value = ""
   loop {
     match input.next() {
-      none => fail SyntaxError { line, message: "a closing quote is missing" }
+      none => fail Mistake { line, message: "a closing quote is missing" }
       some('"') => return value
       some('\\') => value.push_char(match input.next() {
         some('"') => '"'
         some('\\') => '\\'
         some('n') => '\n'
         some('t') => '\t'
-        else => fail SyntaxError { line, message: `a backslash must come before ", \, n or t` }
+        else => fail Mistake { line, message: `a backslash must come before ", \, n or t` }
       })
       some(c) => value.push_char(c)
     }
@@ -177,7 +143,7 @@ fn Element.set(edit self, attribute: Attribute) {
   Attribute { key, kind, value, .. } = attribute
   match kind {
     :id | :label_for => {
-      [id] = split_ids(value) else fail SyntaxError { line: @line, message: "expected one id" }
+      [id] = split_ids(value) else fail Mistake { line: @line, message: "expected one id" }
       if kind == :id { @id = id } else { @label_for = id }
     }
     :label => if tidied(value) is some(label) { @label = label }
@@ -187,7 +153,7 @@ fn Element.set(edit self, attribute: Attribute) {
     :hidden => @is_marked_hidden = match value.lower_ascii() {
       "true" => true
       "false" => false
-      else => fail SyntaxError { line: @line, message: "hidden must be true or false" }
+      else => fail Mistake { line: @line, message: "hidden must be true or false" }
     }
     :title | :placeholder | :other_words | :other_reference | :setting | :unknown => {
       if kind == :title { @title = tidied(value) }

@@ -50,7 +50,7 @@ test "a list with a comma in it keeps all of its ids, or is refused" {
       if comma is "," | ",," {
         expect ids_in("group {key}=a{comma}{last}") == ids
       } else {
-        expect ids_in("group {key}=a{comma}{last}") fails SyntaxError { .. }
+        expect ids_in("group {key}=a{comma}{last}") fails Mistake { .. }
       }
     }
   }
@@ -98,8 +98,8 @@ test "an id after # may have stray punctuation, since it isn't after =" {
 test "a syntax error is reported ahead of a slip, wherever the two are" {
   slip = each("img alt=''", "img level=2,", "- button", "textbox value")
   expect problem("{slip} [checked]") == "expected an attribute, but found [checked]"
-  expect parse_dump("{slip}\nbutton \"Go") fails SyntaxError { line: 2, .. }
-  expect parse_dump("main\n{slip}\n{slip}") fails SyntaxError { line: 2, .. }
+  expect parse_dump("{slip}\nbutton \"Go") fails Mistake { line: 2, .. }
+  expect parse_dump("main\n{slip}\n{slip}") fails Mistake { line: 2, .. }
 }
 
 test "a value that's wrong in another way too gets that message" {

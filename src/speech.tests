@@ -3,7 +3,7 @@ import ./element { parse_element }
 import ./helpers { printed }
 
 fn said(line: Str) -> Text {
-  element = parse_element(line, 1).element
+  element = parse_element(line, 1)
   announce(element, element.label.map(text => ShownName { text }))
 }
 
@@ -14,7 +14,7 @@ test "the name comes first, then the role and the states" {
 }
 
 test "the count of the words left out follows the closing quote" {
-  button = parse_element("button disabled", 1).element
+  button = parse_element("button disabled", 1)
   expect announce(button, ShownName { text: `"A"`, words_left_out: 1 })
     == `"\"A\"" (+1 word), button, disabled`
   expect announce(button, ShownName { text: "A", words_left_out: 1200 })
@@ -97,7 +97,7 @@ test "an attribute's words read back whole from its quotes" (fragments: List<Fra
     spoken = announce(element, none)
     shown = spoken.trim_prefix("group, {key} ")
     expect shown.starts_with(`"`)
-    read_back = parse_element("group {key}={shown}", 1).element
+    read_back = parse_element("group {key}={shown}", 1)
     expect Element { ..read_back, title: none, placeholder: none } == element
   }
 }
