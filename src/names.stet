@@ -84,8 +84,18 @@ pub fn Names.new(dump: Dump, tree: Tree) -> Names {
   names
 }
 
-// A phrase for each element that has a label, a title or a placeholder. Only the first of those is
-// ever heard, so one phrase stands for them all.
+// The words that an element itself gives to a name, and the attribute that has them.
+pub data OwnWords { text: Str, source: Source }
+
+// Only the first of these is ever heard, in any name.
+fn own_words(element: Element) -> OwnWords? {
+  if element.label is some(text) { return OwnWords { text, source: :own_label } }
+  if element.title is some(text) { return OwnWords { text, source: :title } }
+  if element.placeholder is some(text) { return OwnWords { text, source: :placeholder } }
+  none
+}
+
+// A phrase for each element that has words of its own.
 fn own_phrases(edit phrases: Phrases, dump: Dump) -> List<PhraseId?> {
   proved require every index: Size { not phrases.has_label(index) }
   claim are_own_phrases(phrases.spelled, result, dump)
@@ -94,9 +104,7 @@ fn own_phrases(edit phrases: Phrases, dump: Dump) -> List<PhraseId?> {
   for index, element in dump.elements {
     invariant every later in index..dump.elements.size { not phrases.has_label(later) }
 
-    if element.label is not none or element.title is not none or element.placeholder is not none {
-      own[index] = phrases.label(index)
-    }
+    if own_words(element) is not none { own[index] = phrases.label(index) }
   }
 
   own
@@ -337,7 +345,8 @@ pub fn Names.name(self, dump: Dump, index: Size) -> Name? {
 
   choice = try @choices[index]
   pieces = @phrases.pieces(choice.phrase)
-  Name { text: pieces.map(piece => text_of(dump, piece)).join(" "), source: choice.source, pieces }
+  text = pieces.map(piece => words_of(dump, piece).text).join(" ")
+  Name { text, source: choice.source, pieces }
 }
 
 // Whether this has the source and the parts that the rules give the element's name.
@@ -347,7 +356,6 @@ pub spec fn is_name_of(found: Name?, dump: Dump, ownership: Ownership, index: Si
     and if found is some(name) { name.pieces == pieces_of(dump, ownership, index) }
 }
 
-pub fn text_of(dump: Dump, piece: Piece) -> Text {
-  element = dump.elements[piece.element]
-  element.label else element.title else element.placeholder else panic("a piece has words")
+pub fn words_of(dump: Dump, piece: Piece) -> OwnWords {
+  own_words(dump.elements[piece.element]) else panic("a piece has words")
 }

@@ -2,7 +2,7 @@
 part lemmas/report
 
 import ./dump { Dump }
-import ./names { Name, Names, Source, is_name_of, text_of }
+import ./names { Name, Names, Source, is_name_of, words_of }
 import ./naming_rules {
   is_traced, name_words, nothing_shows_in_unnamed, pieces_have_labels, pieces_of, shows_label_in,
   source_of, spoken,
@@ -264,12 +264,9 @@ fn Report.has_name_to_trace(self, index: Size) -> Bool {
 }
 
 fn Report.describe(self, piece: Piece) -> Text {
-  element = @dump.elements[piece.element]
-  var text = "- {quoted(text_of(@dump, piece))} is "
-  if element.label is none {
-    text.add(if element.title is none { "the placeholder of " } else { "the title of " })
-  }
-
+  words = words_of(@dump, piece)
+  var text = "- {quoted(words.text)} is "
+  if words.source != :own_label { text.add("the {words.source.description} of ") }
   text.add(@locate(piece.element))
   if piece.through is some(target) and target != piece.element {
     text.add(", inside {@locate(target)}")

@@ -1,6 +1,6 @@
 // How much of a name the transcript shows under --max-words.
 import ./dump { Dump }
-import ./names { text_of }
+import ./names { words_of }
 import ./naming_rules { has_own_words, spoken }
 import ./phrases { Piece }
 import ./transcript_rules {
@@ -42,7 +42,7 @@ pub fn whole_pieces(dump: Dump, pieces: [Piece], limit: MaxWords?) -> [Piece] {
       and limit == room + if at == 0 { 0 } else { word_count(spoken(dump, pieces[..at])) }
 
     proof part_adds_its_words(dump, pieces[..at + 1])
-    room -= text_of(dump, piece).split(' ').count()
+    room -= words_of(dump, piece).text.split(' ').count()
     proof nothing_fits_after_cut(dump, pieces, limit, at)
     if room < 0 { return pieces[..at] }
   }
