@@ -33,7 +33,6 @@ pub type Names { phrases: Phrases, supplied: List<PhraseId?>, choices: List<Choi
 // it's referenced. That never follows a reference, so references can't go round in a circle.
 pub fn Names.new(dump: Dump, tree: Tree) -> Names {
   require tree.children.size == dump.elements.size
-  claim result.follows_precedence(dump)
   claim result.has_right_words(dump, tree.ownership)
 
   count = dump.elements.size
@@ -79,9 +78,7 @@ pub fn Names.new(dump: Dump, tree: Tree) -> Names {
     added[index] = added_to_parent(dump.elements[index], choices[index], children)
   }
 
-  names = Names { phrases, supplied, choices }
-  proof precedence_follows(names, dump, tree.ownership)
-  names
+  Names { phrases, supplied, choices }
 }
 
 // The words that an element itself gives to a name, and the attribute that has them.
@@ -129,17 +126,6 @@ spec fn are_supplied(
     }
 }
 
-// A referenced label beats an element's own label, which beats its children's text. Any element
-// with a label can supply it, even if it's hidden.
-pub spec fn Names.follows_precedence(self, dump: Dump) -> Bool {
-  @supplied.size == dump.elements.size
-    and @choices.size == dump.elements.size
-    and every index, element in dump.elements {
-      (if element.label is not none { @supplied[index] is not none })
-        and has_right_source(@choices[index], element, dump, @supplied)
-    }
-}
-
 // Whether what each element supplies, and what it's called, are just what the rules say.
 pub spec fn Names.has_right_words(self, dump: Dump, ownership: Ownership) -> Bool {
   ownership.parents.size == dump.elements.size
@@ -161,25 +147,6 @@ spec fn is_right_choice(
   is_element(dump, ownership, index)
     and choice?.source == source_of(dump, ownership, index)
     and says(spelled, choice?.phrase, name_words(dump, ownership, index))
-}
-
-spec fn has_right_source(
-  choice: Choice?,
-  element: Element,
-  dump: Dump,
-  supplied: [PhraseId?],
-) -> Bool {
-  if element.labelled_by.any(id => leads_to_text(id, dump, supplied)) {
-    choice?.source == :referenced_label
-  } else if element.label is not none {
-    choice?.source == :own_label
-  } else {
-    choice?.source != :referenced_label and choice?.source != :own_label
-  }
-}
-
-spec fn leads_to_text(id: Str, dump: Dump, supplied: [PhraseId?]) -> Bool {
-  dump.find(id) is some(target) and target < supplied.size and supplied[target] is not none
 }
 
 fn choose(
@@ -308,8 +275,6 @@ fn join_references(
     referenced_words(dump, ownership, dump.elements[index].labelled_by),
   )
   claim (old phrases.spelled).is_prefix_of(phrases.spelled)
-  claim (result is not none)
-    == dump.elements[index].labelled_by.any(id => leads_to_text(id, dump, supplied))
 
   ids = dump.elements[index].labelled_by
   var parts = List<PhraseId>()

@@ -237,6 +237,31 @@ spec fn refers_to(dump: Dump, ids: [Text], target: Size) -> Bool {
   ids.any(id => dump.find(id) == target)
 }
 
+spec fn leads_to_words(dump: Dump, ownership: Ownership, id: Str) -> Bool {
+  require ownership.parents.size == dump.elements.size
+
+  dump.find(id) is some(target) and supplied_words(dump, ownership, target, none).size > 0
+}
+
+// As SPEC.md says, a referenced label beats an element's own label, which beats its children's
+// text. Any element with an own label supplies it to a reference, even if it's hidden.
+pub proof fn sources_follow_precedence(dump: Dump, ownership: Ownership, index: Size) {
+  require is_element(dump, ownership, index)
+
+  spec element = dump.elements[index]
+  spec source = source_of(dump, ownership, index)
+  claim if element.label is not none { supplied_words(dump, ownership, index, none).size > 0 }
+  claim if element.labelled_by.any(id => leads_to_words(dump, ownership, id)) {
+    source == :referenced_label
+  } else if element.label is not none {
+    source == :own_label
+  } else {
+    source != :referenced_label and source != :own_label
+  }
+
+  references_have_words(dump, ownership, element.labelled_by)
+}
+
 // An element with text anywhere inside it, other than in a popup or a subtree, has something to
 // say, and supplies text to a reference, even if it's hidden.
 pub proof fn text_inside_is_heard(dump: Dump, ownership: Ownership, inner: Size, outer: Size) {

@@ -33,7 +33,6 @@ pub type Report {
   claim @tree.ownership.follows_links_of(@dump) and @tree.ownership.places_fairly(@dump)
   claim @reading_order == @tree.order.filter(index => not @dump.is_hidden[index])
   claim @tree.is_in_order(@reading_order)
-  claim @names.follows_precedence(@dump)
   claim @names.has_right_words(@dump, @tree.ownership)
   // Just the visible controls that have no name are listed as unnamed, and each is listed once.
   claim every index in @unnamed { index < @dump.elements.size }

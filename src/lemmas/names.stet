@@ -54,24 +54,3 @@ proof fn children_say(
     children_say(dump, ownership, spelled, added, index, count - 1)
   }
 }
-
-proof fn references_have_text(names: Names, dump: Dump, ownership: Ownership, ids: [Text]) {
-  require names.has_right_words(dump, ownership)
-  claim (referenced_words(dump, ownership, ids).size > 0)
-    == ids.any(id => leads_to_text(id, dump, names.supplied))
-
-  if ids.size > 0 {
-    references_have_text(names, dump, ownership, ids[..ids.size - 1])
-  }
-}
-
-proof fn precedence_follows(names: Names, dump: Dump, ownership: Ownership) {
-  require names.has_right_words(dump, ownership)
-  claim names.follows_precedence(dump)
-
-  prove every index, element in dump.elements {
-    has_right_source(names.choices[index], element, dump, names.supplied)
-  } by {
-    references_have_text(names, dump, ownership, element.labelled_by)
-  }
-}

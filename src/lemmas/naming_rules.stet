@@ -122,6 +122,14 @@ proof fn supplies_from_within(
   }
 }
 
+proof fn references_have_words(dump: Dump, ownership: Ownership, ids: [Text]) {
+  require ownership.parents.size == dump.elements.size
+  claim (referenced_words(dump, ownership, ids).size > 0)
+    == ids.any(id => leads_to_words(dump, ownership, id))
+
+  if ids.size > 0 { references_have_words(dump, ownership, ids[..ids.size - 1]) }
+}
+
 proof fn references_come_from_targets(dump: Dump, ownership: Ownership, ids: [Text], piece: Piece) {
   require ownership.parents.size == dump.elements.size
   claim if referenced_words(dump, ownership, ids).has(piece) {
