@@ -3,7 +3,7 @@ part of names
 
 // Joins what these labels supply, as if their target and all that's inside it weren't there.
 // `cover` is the nearest element around the target that has an own label.
-fn join_labels(
+fn join_label_elements(
   edit phrases: Phrases,
   dump: Dump,
   tree: Tree,
@@ -18,7 +18,7 @@ fn join_labels(
   proved require labels == labels_of(dump, ownership, target, dump.elements.size)
   proved require are_own_phrases(phrases.spelled, own, dump)
   proved require are_supplied(phrases.spelled, supplied, dump, ownership)
-  claim says(phrases.spelled, result, label_words(dump, ownership, target))
+  claim says(phrases.spelled, result, label_element_words(dump, ownership, target))
   claim (old phrases.spelled).is_prefix_of(phrases.spelled)
 
   if labels.is_empty() or dump.is_hidden[target] { return none }

@@ -7,7 +7,7 @@ import ./shortening { MaxWords }
 // With so few ids, references often clash, dangle and circle.
 type Id = a | b | c | d
 type Role = button | textbox | text | group | label | meter | menu | listbox | treeitem
-type Label = absent | blank | glyph | words
+type Wording = absent | blank | glyph | words
 type Small = Int where 0 <= it <= 3
 type FewWords = Int where 1 <= it <= 4
 
@@ -15,13 +15,13 @@ data Row {
   depth: Small,
   role: Role,
   id: Id?,
-  label: Label,
+  label: Wording,
   labelled_by: (Id?, Id?),
   owns: (Id?, Id?),
   hidden_if_3: Small,
-  alt: Label = :absent,
-  title: Label = :absent,
-  placeholder: Label = :absent,
+  alt: Wording = :absent,
+  title: Wording = :absent,
+  placeholder: Wording = :absent,
   label_for: Id? = none,
   is_invalid: Bool = false,
 }
@@ -42,8 +42,8 @@ fn words_for(letter: Str, at: Int) -> Text {
   if letter is "a" | "t" { "{word} {word}-more" } else { word }
 }
 
-fn value_of(label: Label, letter: Str, at: Int) -> Text? {
-  match label {
+fn value_of(wording: Wording, letter: Str, at: Int) -> Text? {
+  match wording {
     :absent => none
     :blank => " "
     :glyph => "\u{f00d} \u{7}"
@@ -125,15 +125,15 @@ fn Model.contributors(self, at: Int) -> List<Int> {
 
 data Word { row: Int, text: Text, reference: Int? = none }
 
-fn word_of(label: Label, letter: Str, at: Int) -> List<Word> {
-  if label == :words { [Word { row: at, text: words_for(letter, at) }] } else { [] }
+fn word_of(wording: Wording, letter: Str, at: Int) -> List<Word> {
+  if wording == :words { [Word { row: at, text: words_for(letter, at) }] } else { [] }
 }
 
 // The text of a referenced row or a label, as if the rows in `gone` weren't there.
-fn Model.label_text(self, at: Int, with_hidden: Bool, gone: [Int]) -> List<Word> {
+fn Model.supplied_by(self, at: Int, with_hidden: Bool, gone: [Int]) -> List<Word> {
   if gone.has(at) or (@is_hidden[at] and not with_hidden) { return [] }
   if own_label(@rows[at], at) is some(text) { return [Word { row: at, text }] }
-  inside = @contributors(at).flat_map(child => @label_text(child, with_hidden, gone))
+  inside = @contributors(at).flat_map(child => @supplied_by(child, with_hidden, gone))
   if inside.is_empty() { word_of(@rows[at].title, "t", at) } else { inside }
 }
 
@@ -154,11 +154,11 @@ fn Model.label_target(self, at: Int) -> Int? {
   candidates.first_where(other => can_have_label(@rows[other].role))
 }
 
-fn Model.labels_text(self, at: Int) -> List<Word> {
+fn Model.label_element_words(self, at: Int) -> List<Word> {
   var words = List<Word>()
   for label in 0..@rows.size {
     if @label_target(label) != at { continue }
-    for word in @label_text(label, @is_hidden[label], @subtree(at)) {
+    for word in @supplied_by(label, @is_hidden[label], @subtree(at)) {
       words.push(Word { ..word, reference: label })
     }
   }
@@ -166,33 +166,33 @@ fn Model.labels_text(self, at: Int) -> List<Word> {
   words
 }
 
-fn Model.children_text(self, at: Int) -> List<Word> {
+fn Model.children_words(self, at: Int) -> List<Word> {
   @contributors(at).filter(child => not @is_hidden[child]).flat_map(child => @added_by(child))
 }
 
 fn Model.added_by(self, child: Int) -> List<Word> {
   (name, source) = @name(child)
   if not is_container(@rows[child].role) or source is not "title" | "nothing" { return name }
-  inside = @children_text(child)
+  inside = @children_words(child)
   if inside.is_empty() { name } else { inside }
 }
 
 fn Model.name(self, at: Int) -> (List<Word>, Text) {
   row = @rows[at]
   referenced = @targets(row.labelled_by).flat_map(target => {
-    @label_text(target, @is_hidden[target], []).map(word => Word { ..word, reference: target })
+    @supplied_by(target, @is_hidden[target], []).map(word => Word { ..word, reference: target })
   })
 
   if not referenced.is_empty() { return (referenced, "referenced label") }
   if own_label(row, at) is some(text) { return ([Word { row: at, text }], "own label") }
-  labelled = @labels_text(at)
-  if not labelled.is_empty() { return (labelled, "label element") }
+  from_label_elements = @label_element_words(at)
+  if not from_label_elements.is_empty() { return (from_label_elements, "label element") }
 
   title: (List<Word>, Text) = (word_of(row.title, "t", at), "title")
   placeholder: (List<Word>, Text) = (word_of(row.placeholder, "p", at), "placeholder")
   others: List<(List<Word>, Text)> = match row.role {
-    :textbox | :listbox => [title, placeholder, (@children_text(at), "children's text")]
-    :button | :text | :treeitem => [(@children_text(at), "children's text"), title]
+    :textbox | :listbox => [title, placeholder, (@children_words(at), "children's text")]
+    :button | :text | :treeitem => [(@children_words(at), "children's text"), title]
     :group | :label | :meter | :menu => [title]
   }
 
@@ -244,12 +244,12 @@ fn Model.read_with(self, at: Int, max_words: MaxWords?) -> Int? {
   })
 }
 
-fn Model.title(self, at: Int) -> Text {
+fn Model.role_and_id(self, at: Int) -> Text {
   if @rows[at].id is some(id) { "{@rows[at].role.name} #{id.name}" } else { @rows[at].role.name }
 }
 
 fn Model.place(self, at: Int) -> Text {
-  "{if @is_hidden[at] { "hidden " } else { "" }}{@title(at)} on line {at + 1}"
+  "{if @is_hidden[at] { "hidden " } else { "" }}{@role_and_id(at)} on line {at + 1}"
 }
 
 fn Model.trace(self, word: Word) -> Text {
@@ -304,9 +304,9 @@ fn Model.report(self, max_words: MaxWords?) -> Text {
     if said.is_empty() { said = ["(silent text)"] }
     transcript.push(start + said.join(", "))
 
-    heading = "{start}{@title(at)}: {name} from {source}"
+    heading = "{start}{@role_and_id(at)}: {name} from {source}"
     if words.is_empty() {
-      if is_control(role) { unnamed.push(start + @title(at)) }
+      if is_control(role) { unnamed.push(start + @role_and_id(at)) }
     } else if source is not "own label" | "title" | "placeholder" {
       sources.push(([heading] + words.map(word => @trace(word))).join("\n"))
     } else if role != :text or source != "own label" {
@@ -321,8 +321,8 @@ fn Model.report(self, max_words: MaxWords?) -> Text {
   ].join("\n")
 }
 
-fn section(title: Str, entries: [Text]) -> Text {
-  "{title} ({entries.size})\n" + entries.map(entry => "{entry}\n").join("")
+fn section(heading: Str, entries: [Text]) -> Text {
+  "{heading} ({entries.size})\n" + entries.map(entry => "{entry}\n").join("")
 }
 
 fn expect_report_matches_model(rows: [Row], max_words: MaxWords? = none) {
@@ -345,15 +345,15 @@ test "shortening changes nothing after the transcript" (rows: List<Row>, max_wor
 // Generated dumps seldom have a label that wins, so these have many labels and few own words.
 test "the report matches the model on forms that are full of labels" {
   var rng = random.new(1)
-  var labelled = 0
+  var from_label_elements = 0
   for _ in 0..5000 {
     rows = List.filled_by(10, _ => form_row(edit rng))
     expect_report_matches_model(rows)
     expect_no_text_repeated_or_lost(rows)
-    labelled += Int(printed(written(rows)).contains("from label element"))
+    from_label_elements += Int(printed(written(rows)).contains("from label element"))
   }
 
-  expect labelled > 1000
+  expect from_label_elements > 1000
 }
 
 test "shortened reports match the model on forms, and often cut a text from a name" {
@@ -364,7 +364,7 @@ test "shortened reports match the model on forms, and often cut a text from a na
     max_words: MaxWords = rng.below(3) + 1
     expect_report_matches_model(rows, max_words)
     expect_no_text_repeated_or_lost(rows, max_words)
-    with_cut_text += Int(folded_count(rows, max_words) < folded_count(rows, none))
+    with_cut_text += Int(read_with_count(rows, max_words) < read_with_count(rows, none))
   }
 
   expect with_cut_text > 100
@@ -381,13 +381,13 @@ test "the report matches the model on forms with popups and trees among their la
   }
 }
 
-fn folded_count(rows: [Row], max_words: MaxWords?) -> Int {
+fn read_with_count(rows: [Row], max_words: MaxWords?) -> Int {
   printed(written(rows), max_words).count("(text read with")
 }
 
 fn form_row(edit rng: random.Rng) -> Row {
   roles = [Role.label, :label, :label, :button, :textbox, :text, :group, :meter]
-  labels = [Label.words, :blank, :absent, :absent]
+  labels = [Wording.words, :blank, :absent, :absent]
   Row {
     depth: min(rng.below(7), 3),
     role: roles[rng.below(8)],
@@ -437,7 +437,9 @@ fn expect_no_text_repeated_or_lost(rows: [Row], max_words: MaxWords? = none) {
   }
 }
 
-test "a text is folded just when a line around it says its words" (rows: List<Row>) {
+test "a text is read with a line just when that line is around it and says its words" (
+  rows: List<Row>,
+) {
   expect_no_text_repeated_or_lost(rows)
 }
 
@@ -446,7 +448,7 @@ test "no text is repeated or lost, however three nested rows refer to each other
   references: List<(Id?, Id?)> = [(none, none), (:a, none), (:b, none), (:c, none), (:b, :c)]
   var choices = List<Row>()
   for role in [Role.button, :text, :group] {
-    for label in [Label.absent, :words] {
+    for label in [Wording.absent, :words] {
       for labelled_by in references {
         choices.push(Row {
           depth: 3,

@@ -5,9 +5,9 @@ import ./dump { Dump }
 import ./element { Element }
 import ./labels { find_labels, labels_of }
 import ./naming_rules {
-  has_own_words, is_cover, is_element, is_heard_in, is_left_out, is_within, label_words, name_words,
-  nothing_to_leave_out, own_piece, pieces_of, referenced_words, source_of, spoken, step_up,
-  supplied_by_children, supplied_by_labels, supplied_words, words, words_of_children,
+  has_own_words, is_cover, is_element, is_heard_in, is_left_out, is_within, label_element_words,
+  name_words, nothing_to_leave_out, own_piece, pieces_of, referenced_words, source_of, spoken,
+  step_up, supplied_by_children, supplied_by_labels, supplied_words, words, words_of_children,
 }
 import ./ownership { Ownership }
 import ./phrases { PhraseId, Phrases, Piece, joined, joined_stays, says }
@@ -67,14 +67,23 @@ pub fn Names.new(dump: Dump, tree: Tree) -> Names {
 
     proof children_come_later(tree, at)
     referenced = join_references(edit phrases, dump, tree.ownership, supplied, index)
-    labelled = if referenced is none and dump.elements[index].label is none {
-      join_labels(edit phrases, dump, tree, own, supplied, labels[index], index, covers[index])
+    label_elements = if referenced is none and dump.elements[index].label is none {
+      join_label_elements(
+        edit phrases,
+        dump,
+        tree,
+        own,
+        supplied,
+        labels[index],
+        index,
+        covers[index],
+      )
     } else {
       none
     }
 
     children = join_children(edit phrases, dump, tree, added, index)
-    choices[index] = choose(dump.elements[index], referenced, own[index], labelled, children)
+    choices[index] = choose(dump.elements[index], referenced, own[index], label_elements, children)
     added[index] = added_to_parent(dump.elements[index], choices[index], children)
   }
 
@@ -94,14 +103,14 @@ fn own_words(element: Element) -> OwnWords? {
 
 // A phrase for each element that has words of its own.
 fn own_phrases(edit phrases: Phrases, dump: Dump) -> List<PhraseId?> {
-  proved require every index: Size { not phrases.has_label(index) }
+  proved require every index: Size { not phrases.has_own_phrase(index) }
   claim are_own_phrases(phrases.spelled, result, dump)
 
   var own = List<PhraseId?>.filled(dump.elements.size, none)
   for index, element in dump.elements {
-    invariant every later in index..dump.elements.size { not phrases.has_label(later) }
+    invariant every later in index..dump.elements.size { not phrases.has_own_phrase(later) }
 
-    if own_words(element) is not none { own[index] = phrases.label(index) }
+    if own_words(element) is not none { own[index] = phrases.own(index) }
   }
 
   own
@@ -153,12 +162,12 @@ fn choose(
   element: Element,
   referenced: PhraseId?,
   own: PhraseId?,
-  labelled: PhraseId?,
+  label_elements: PhraseId?,
   children: PhraseId?,
 ) -> Choice? {
   if referenced is not none { return offer(:referenced_label, referenced) }
   if element.label is not none { return offer(:own_label, own) }
-  if labelled is not none { return offer(:label_element, labelled) }
+  if label_elements is not none { return offer(:label_element, label_elements) }
 
   kind = kind_of(element.role)
   by_children = offer(:children, children, kind.is_named_by_children)
@@ -294,7 +303,7 @@ fn join_references(
 }
 
 // Whether a reference to this element gets any text.
-pub fn Names.supplies_label(self, index: Size) -> Bool { @supplied[index] is not none }
+pub fn Names.supplies_words(self, index: Size) -> Bool { @supplied[index] is not none }
 
 // Returns none if the element has no name.
 pub fn Names.source(self, index: Size) -> Source? { @choices[index]?.source }

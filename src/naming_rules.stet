@@ -22,7 +22,7 @@ pub spec fn source_of(dump: Dump, ownership: Ownership, index: Size) -> Source? 
   element = dump.elements[index]
   if referenced_words(dump, ownership, element.labelled_by).size > 0 { return :referenced_label }
   if element.label is not none { return :own_label }
-  if label_words(dump, ownership, index).size > 0 { return :label_element }
+  if label_element_words(dump, ownership, index).size > 0 { return :label_element }
   if is_field_role(element.role) {
     if element.title is not none { return :title }
     if element.placeholder is not none { return :placeholder }
@@ -82,8 +82,8 @@ pub spec fn words(dump: Dump, ownership: Ownership, index: Size) -> [Piece] {
   referenced = referenced_words(dump, ownership, element.labelled_by)
   if referenced.size > 0 { return referenced }
   if element.label is not none { return own_piece(index) }
-  labelled = label_words(dump, ownership, index)
-  if labelled.size > 0 { return labelled }
+  label_elements = label_element_words(dump, ownership, index)
+  if label_elements.size > 0 { return label_elements }
   if is_field_role(element.role) and has_own_words(element) { return own_piece(index) }
   children = words_of_children(dump, ownership, index, ownership.children_of(index).size)
   if children.size == 0 and element.title is not none { own_piece(index) } else { children }
@@ -116,7 +116,7 @@ pub spec fn referenced_words(dump: Dump, ownership: Ownership, ids: [Text]) -> [
 }
 
 // What an element's label elements supply, in line order. Nobody hears a hidden element's name.
-pub spec fn label_words(dump: Dump, ownership: Ownership, index: Size) -> [Piece] {
+pub spec fn label_element_words(dump: Dump, ownership: Ownership, index: Size) -> [Piece] {
   require is_element(dump, ownership, index)
 
   if dump.is_hidden[index] { return [] }
@@ -215,12 +215,17 @@ spec fn reaches(dump: Dump, ownership: Ownership, inner: Size, outer: Size) -> B
 }
 
 // Whether `inner` has a label or a title that's visible and reaches `outer`.
-pub spec fn shows_label_in(dump: Dump, ownership: Ownership, inner: Size, outer: Size) -> Bool {
-  has_label_in(dump, ownership, inner, outer) and not dump.is_hidden[inner]
+pub spec fn shows_label_or_title_in(
+  dump: Dump,
+  ownership: Ownership,
+  inner: Size,
+  outer: Size,
+) -> Bool {
+  has_label_or_title_in(dump, ownership, inner, outer) and not dump.is_hidden[inner]
 }
 
 // Whether `inner` has words that reach `outer`, and aren't just a placeholder.
-spec fn has_label_in(dump: Dump, ownership: Ownership, inner: Size, outer: Size) -> Bool {
+spec fn has_label_or_title_in(dump: Dump, ownership: Ownership, inner: Size, outer: Size) -> Bool {
   has_words_in(dump, ownership, inner, outer)
     and (dump.elements[inner].label is not none or dump.elements[inner].title is not none)
 }
@@ -266,7 +271,7 @@ pub proof fn sources_follow_precedence(dump: Dump, ownership: Ownership, index: 
 // say, and supplies text to a reference, even if it's hidden.
 pub proof fn text_inside_is_heard(dump: Dump, ownership: Ownership, inner: Size, outer: Size) {
   require ownership.places_fairly(dump), is_element(dump, ownership, outer)
-  require has_label_in(dump, ownership, inner, outer)
+  require has_label_or_title_in(dump, ownership, inner, outer)
   claim supplied_words(dump, ownership, outer, none).size > 0
   claim words(dump, ownership, outer).size > 0
 
@@ -275,7 +280,7 @@ pub proof fn text_inside_is_heard(dump: Dump, ownership: Ownership, inner: Size,
 
 // A visible element is named if one of its labels has text, at any depth, that's outside it and
 // isn't in a popup or a subtree of the label's.
-pub proof fn label_text_is_heard(
+pub proof fn label_element_text_is_heard(
   dump: Dump,
   ownership: Ownership,
   inner: Size,
@@ -283,7 +288,8 @@ pub proof fn label_text_is_heard(
   target: Size,
 ) {
   require ownership.places_fairly(dump), target_of(dump, ownership, label) == target
-  require has_label_in(dump, ownership, inner, label), not is_within(ownership, inner, target)
+  require has_label_or_title_in(dump, ownership, inner, label),
+    not is_within(ownership, inner, target)
   require not dump.is_hidden[target]
   claim source_of(dump, ownership, target) is some(:referenced_label | :own_label | :label_element)
 
@@ -355,7 +361,8 @@ pub proof fn pieces_come_from_the_source(
 
 spec fn is_where_it_says(dump: Dump, ownership: Ownership, piece: Piece, index: Size) -> Bool {
   supplier = piece.through else return has_words_in(dump, ownership, piece.element, index)
-  is_element(dump, ownership, supplier) and has_label_in(dump, ownership, piece.element, supplier)
+  is_element(dump, ownership, supplier)
+    and has_label_or_title_in(dump, ownership, piece.element, supplier)
 }
 
 // Whether a piece is from within this element, or is supplied to something that's within it.

@@ -6,7 +6,7 @@ pub type PhraseId = Size
 
 // No phrase is empty. Where there's nothing to say, there's no phrase.
 type Phrase =
-  | label(element: Size)
+  | own(element: Size)  // Its label, else its title, else its placeholder.
   | reference(target: Size, phrase: PhraseId)
   | sequence(List<PhraseId>)
 
@@ -18,9 +18,9 @@ pub type Phrases {
   claim @spelled.size == @all.size
   claim every id, phrase in @all { spells(phrase, id, @spelled) }
   claim every pieces in @spelled { pieces.size > 0 }
-  // An element has only one label phrase, so skipping a repeated phrase skips every repeated label.
+  // An element has only one own phrase, so skipping a repeated phrase skips every repeated element.
   claim every id, phrase in @all {
-    every earlier in 0..id { phrase is not :label(_) or @all[earlier] != phrase }
+    every earlier in 0..id { phrase is not :own(_) or @all[earlier] != phrase }
   }
 
 // One element's label, title or placeholder as a part of a name. `through` is the referenced
@@ -30,7 +30,7 @@ pub data Piece { element: Size, through: Size? }
 // A phrase is only made from earlier ones.
 spec fn spells(phrase: Phrase, id: Int, spelled: [List<Piece>]) -> Bool {
   0 <= id < spelled.size and match phrase {
-    :label(element) => spelled[id] == [Piece { element, through: none }]
+    :own(element) => spelled[id] == [Piece { element, through: none }]
     :reference(target, part) => part < id and spelled[id] == reached_through(spelled[part], target)
     :sequence(parts) => parts.all(part => part < id) and spelled[id] == joined(spelled, parts)
   }
@@ -62,19 +62,19 @@ pub spec fn first_mentions(pieces: [Piece]) -> [Piece] {
 
 pub spec fn Phrases.has(self, phrase: PhraseId?) -> Bool { (phrase else -1) < @spelled.size }
 
-pub spec fn Phrases.has_label(self, element: Size) -> Bool { @all.has(:label(element)) }
+pub spec fn Phrases.has_own_phrase(self, element: Size) -> Bool { @all.has(:own(element)) }
 
 pub fn Phrases.new() -> Phrases { Phrases {} }
 
-pub fn Phrases.label(edit self, element: Size) -> PhraseId {
-  proved require not @has_label(element)
+pub fn Phrases.own(edit self, element: Size) -> PhraseId {
+  proved require not @has_own_phrase(element)
   claim result == old @spelled.size
   claim @spelled == old @spelled + [[Piece { element, through: none }]]
   claim every other: Size {
-    @has_label(other) == (other == element or (old self).has_label(other))
+    @has_own_phrase(other) == (other == element or (old self).has_own_phrase(other))
   }
 
-  @add(:label(element), proof_only([Piece { element, through: none }]))
+  @add(:own(element), proof_only([Piece { element, through: none }]))
 }
 
 pub fn Phrases.reference(edit self, target: Size, phrase: PhraseId) -> PhraseId {
@@ -90,7 +90,7 @@ pub fn Phrases.join(edit self, take parts: List<PhraseId>) -> PhraseId? {
   claim (result is none) == (old parts).is_empty()
   claim (old @spelled).is_prefix_of(@spelled)
   claim says(@spelled, result, joined(old @spelled, old parts))
-  claim every other: Size { @has_label(other) == (old self).has_label(other) }
+  claim every other: Size { @has_own_phrase(other) == (old self).has_own_phrase(other) }
 
   spec pieces = joined(@spelled, parts)
   proof joined_stays(@spelled, @spelled + [pieces], parts)
@@ -109,7 +109,7 @@ pub spec fn says(spelled: [List<Piece>], phrase: PhraseId?, pieces: [Piece]) -> 
 
 fn Phrases.add(edit self, take phrase: Phrase, pieces: ProofOnly<List<Piece>>) -> PhraseId {
   proved require pieces.size > 0 and spells(phrase, @all.size, @spelled + [pieces])
-  proved require phrase is not :label(_) or not @all.has(phrase)
+  proved require phrase is not :own(_) or not @all.has(phrase)
 
   proof spellings_stay(@all, @spelled, pieces)
   @spelled = proof_only(@spelled + [pieces])
@@ -132,12 +132,12 @@ pub fn Phrases.pieces(self, start: PhraseId) -> List<Piece> {
   while waiting.pop() is some((id, through)) {
     invariant pieces == first_mentions(done)
     invariant is_on_track(@spelled, seen.keys(), done, waiting, whole)
-    invariant has_seen_labels(@all, seen.keys(), done)
+    invariant has_seen_own_phrases(@all, seen.keys(), done)
     decreases (@all.size - seen.size, waiting.size)
 
     found = @all[id]
     proof after_pop(self, seen.keys(), done, waiting, whole, id, through)
-    spec done = if seen.has(id) or found is :label(_) {
+    spec done = if seen.has(id) or found is :own(_) {
       done + reached_through(@spelled[id], through)
     } else {
       done
@@ -146,7 +146,7 @@ pub fn Phrases.pieces(self, start: PhraseId) -> List<Piece> {
     if not seen.add(id) { continue }
     proof pigeonhole_in_range(seen.keys(), other => other, 0, @all.size)
     match found {
-      :label(element) => pieces.push(Piece { element, through })
+      :own(element) => pieces.push(Piece { element, through })
       :reference(target, phrase) => waiting.push((phrase, target))
       :sequence(parts) => for at, part in reverse parts {
         invariant is_on_track(

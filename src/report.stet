@@ -4,8 +4,8 @@ part lemmas/report
 import ./dump { Dump }
 import ./names { Name, Names, Source, is_name_of, words_of }
 import ./naming_rules {
-  is_traced, name_words, nothing_shows_in_unnamed, pieces_have_labels, pieces_of, shows_label_in,
-  source_of, spoken,
+  is_traced, name_words, nothing_shows_in_unnamed, pieces_have_words, pieces_of,
+  shows_label_or_title_in, source_of, spoken,
 }
 import ./ownership { Ownership }
 import ./phrases { Piece, mentions }
@@ -47,7 +47,9 @@ pub type Report {
   // within it but in a popup or a subtree, or a field that has a placeholder.
   claim every index in @unnamed { @dump.elements[index].label is none }
   claim every index in @unnamed {
-    every inner: Size { not shows_label_in(@dump, @tree.ownership, inner, index) }
+    every inner: Size {
+      not shows_label_or_title_in(@dump, @tree.ownership, inner, index)
+    }
   }
   claim every index in @unnamed {
     if is_field_role(@dump.elements[index].role) { @dump.elements[index].placeholder is none }
@@ -65,7 +67,7 @@ pub fn Report.new(take dump: Dump) -> Report {
   reading_order = tree.reading_order(dump)
   unnamed = reading_order.filter(index => is_unnamed_control(dump, names, index))
   prove every index in unnamed {
-    every inner: Size { not shows_label_in(dump, ownership, inner, index) }
+    every inner: Size { not shows_label_or_title_in(dump, ownership, inner, index) }
   } by {
     nothing_shows_in_unnamed(dump, ownership, index)
   }
@@ -148,7 +150,7 @@ fn Report.next_entry(self, at: Size, max_words: MaxWords?, edit speakers: Speake
 
   index = @reading_order[at]
   role = @dump.elements[index].role
-  proof pieces_have_labels(@dump, @tree.ownership, index)
+  proof pieces_have_words(@dump, @tree.ownership, index)
   proof closed_lines_stay_closed(@tree, @reading_order, at)
   proof no_text_is_lost(@dump, @tree.ownership, max_words, @reading_order, at)
   name = @names.name(@dump, index) else return :announced(none, none)
@@ -233,7 +235,7 @@ fn Report.write_sources<E>(self, print: fn(Str) fails E) fails E {
   print("Name sources ({named.size})")
   for index in named {
     prove @reading_order.has(index)
-    proof pieces_have_labels(@dump, @tree.ownership, index)
+    proof pieces_have_words(@dump, @tree.ownership, index)
     name = @names.name(@dump, index) else panic("an element with a source has a name")
     @write_source(index, name, print)
   }
@@ -247,8 +249,8 @@ fn Report.write_source<E>(self, index: Size, name: Name, print: fn(Str) fails E)
     Report.describe.calls.size == name.pieces.size
   }
 
-  title = @dump.elements[index].role_and_id()
-  print(@row(index, "{title}: {quoted(name.text)} from {name.source.description}"))
+  role_and_id = @dump.elements[index].role_and_id()
+  print(@row(index, "{role_and_id}: {quoted(name.text)} from {name.source.description}"))
   if not name.source.lists_parts { return }
   for piece in name.pieces { print("    {printable(@describe(piece))}") }
 }

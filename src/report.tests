@@ -7,7 +7,7 @@ test "the sample's report" {
   expect printed(sample.utf8_lossy()) == sample_report.utf8_lossy()
 }
 
-test "text is only folded into a name that it's both inside and part of" {
+test "text is only read with a name that it's both inside and part of" {
   expect printed("link\n text \"A\"").contains("line 2  (text read with line 1)\n")
   expect printed("link \"B\"\n text \"A\"").contains("line 2  \"A\"\n")
   expect printed("link\n img labelledby=a\ntext #a \"A\"").contains("line 3  \"A\"\n")

@@ -81,5 +81,5 @@ fn reference_warning(dump: Dump, names: Names, index: Size, id: Str) -> Text? {
     return "labelledby #{id} leads to another labelledby, which isn't followed"
   }
 
-  if names.supplies_label(target) { none } else { "labelledby #{id} supplies no text" }
+  if names.supplies_words(target) { none } else { "labelledby #{id} supplies no text" }
 }

@@ -72,7 +72,7 @@ check nested_references 6000 1 'print "text #t \"Go\"\nbutton #b0"
   for (i = 1; i < 3000; i++) print "button #b" i " owns=b" (i - 1) "\n  img labelledby=t"'
 
 # Takes the number of texts that the last report must show as read with another line.
-check_folded() {
+check_read_with() {
   found=$(grep -c '(text read with line' out || true)
   if [ "$found" != "$1" ]; then echo "$found texts are read with a line, and not $1"; exit 1; fi
 }
@@ -82,16 +82,16 @@ check deep_wrappers 200001 0 'n = 200000
   print "text #t0 \"Go\""
   for (i = 1; i < n; i++) print "text #t" i " owns=t" (i - 1)
   print "button owns=t" (n - 1)'
-check_folded 200000
+check_read_with 200000
 
 check only_the_outermost_has_both_parts 400001 0 'n = 200000
   print "text #a \"A\" hidden\ntext #z \"Z\" hidden\nlink labelledby=a,z owns=b0"
   for (i = 0; i < n; i++) print "button #b" i " labelledby=a owns=b" (i + 1) "\n  text labelledby=a,z"'
-check_folded 200000
+check_read_with 200000
 
 check many_with_one_name 400000 0 'print "text #a \"A\" hidden"
   for (i = 0; i < 200000; i++) print "button labelledby=a\ntext labelledby=a"'
-check_folded 0
+check_read_with 0
 
 # Takes the number of names that the last report must get from label elements.
 check_labelled() {
@@ -131,14 +131,14 @@ check_labelled 200000
 check one_huge_shortened_name 600001 0 'print "button"
   for (i = 0; i < 600000; i++) print "  text \"two words\""' --max-words=1000
 grep -qF 'two words" (+1199000 words), button' out || { echo "the count is wrong"; exit 1; }
-check_folded 500
+check_read_with 500
 
 # A text mustn't cost a step for each name around it that it's cut from.
 check cut_from_every_name 400000 0 'n = 200000
   print "text #a \"A\" hidden\ntext #z \"Z\" hidden"
   for (i = 0; i < n; i++) print "button #b" i " labelledby=a,z owns=b" (i + 1) "\n  text labelledby=a,z"' \
   --max-words=1
-check_folded 0
+check_read_with 0
 
 # Each item is named by its own text alone, so a deep tree's report is no longer than a flat one's.
 check deep_tree 600000 0 'for (i = 0; i < 200000; i++) {

@@ -61,7 +61,7 @@ proof fn children_unchanged(
   }
 }
 
-proof fn apart_is_unchanged(dump: Dump, ownership: Ownership, index: Size, target: Size) {
+proof fn unrelated_is_unchanged(dump: Dump, ownership: Ownership, index: Size, target: Size) {
   require is_element(dump, ownership, index), is_element(dump, ownership, target)
   require not is_within(ownership, index, target), not is_within(ownership, target, index)
   claim is_unchanged(dump, ownership, index, target)
@@ -71,7 +71,7 @@ proof fn apart_is_unchanged(dump: Dump, ownership: Ownership, index: Size, targe
   prove every child in ownership.children_of(index) {
     is_unchanged(dump, ownership, child, target)
   } by {
-    apart_is_unchanged(dump, ownership, child, target)
+    unrelated_is_unchanged(dump, ownership, child, target)
   }
 
   children_unchanged(dump, ownership, index, ownership.children_of(index).size, target)
@@ -86,7 +86,7 @@ pub proof fn step_up(dump: Dump, ownership: Ownership, target: Size, top: Size, 
     if child != top { is_unchanged(dump, ownership, child, target) }
   } by {
     within_one_child(ownership, target, top, child, parent)
-    apart_is_unchanged(dump, ownership, child, target)
+    unrelated_is_unchanged(dump, ownership, child, target)
   }
 
   ancestors_nest(ownership, target, top, parent)
@@ -131,7 +131,7 @@ pub proof fn nothing_to_leave_out(
   claim is_unchanged(dump, ownership, label, target)
 
   if not ownership.is_inside(target, label) {
-    apart_is_unchanged(dump, ownership, label, target)
+    unrelated_is_unchanged(dump, ownership, label, target)
   } else if cover is some(around) and is_within(ownership, around, label) {
     if ownership.parents[target] is some(parent) {
       ancestors_nest(ownership, parent, around, around)

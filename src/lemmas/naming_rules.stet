@@ -94,7 +94,7 @@ spec fn is_supplied_from(
   left_out: Size?,
 ) -> Bool {
   piece.through is none
-    and has_label_in(dump, ownership, piece.element, index)
+    and has_label_or_title_in(dump, ownership, piece.element, index)
     and not is_left_out(ownership, piece.element, left_out)
 }
 
@@ -135,14 +135,15 @@ proof fn references_come_from_targets(dump: Dump, ownership: Ownership, ids: [Te
   claim if referenced_words(dump, ownership, ids).has(piece) {
     piece.through is some(target)
       and refers_to(dump, ids, target)
-      and has_label_in(dump, ownership, piece.element, target)
+      and has_label_or_title_in(dump, ownership, piece.element, target)
   }
 
   if ids.last() is some(last) {
     references_come_from_targets(dump, ownership, ids[..ids.size - 1], piece)
     if dump.find(last) is some(target) {
       prove every supplied in supplied_words(dump, ownership, target, none) {
-        supplied.through is none and has_label_in(dump, ownership, supplied.element, target)
+        supplied.through is none
+          and has_label_or_title_in(dump, ownership, supplied.element, target)
       } by {
         supplies_from_within(dump, ownership, target, supplied, none)
       }
@@ -176,7 +177,7 @@ proof fn labels_supply_from_within(
   claim if supplied_by_labels(dump, ownership, target, labels).has(piece) {
     piece.through is some(label)
       and labels.has(label)
-      and has_label_in(dump, ownership, piece.element, label)
+      and has_label_or_title_in(dump, ownership, piece.element, label)
       and not is_within(ownership, piece.element, target)
   }
 
@@ -235,15 +236,15 @@ pub proof fn nothing_shows_in_unnamed(dump: Dump, ownership: Ownership, index: S
   require ownership.places_fairly(dump), is_element(dump, ownership, index)
   require source_of(dump, ownership, index) is none,
     not is_container_role(dump.elements[index].role)
-  claim every inner: Size { not shows_label_in(dump, ownership, inner, index) } by {
-    if shows_label_in(dump, ownership, inner, index) {
+  claim every inner: Size { not shows_label_or_title_in(dump, ownership, inner, index) } by {
+    if shows_label_or_title_in(dump, ownership, inner, index) {
       text_inside_is_heard(dump, ownership, inner, index)
     }
   }
 }
 
 // Each part of a name has words to print, and lines to trace it to.
-pub proof fn pieces_have_labels(dump: Dump, ownership: Ownership, index: Size) {
+pub proof fn pieces_have_words(dump: Dump, ownership: Ownership, index: Size) {
   require is_element(dump, ownership, index)
   claim every piece in pieces_of(dump, ownership, index) {
     piece.element < dump.elements.size

@@ -15,14 +15,14 @@ proof fn spellings_stay(all: [Phrase], spelled: [List<Piece>], added: [Piece]) {
   claim every id, phrase in all { spells(phrase, id, spelled + [added]) }
 }
 
-spec fn covers(done: [Piece], pieces: [Piece]) -> Bool {
+spec fn mentions_all(done: [Piece], pieces: [Piece]) -> Bool {
   every piece in pieces { mentions(done, piece.element) }
 }
 
 // Whether `done` has all that the seen phrases say, up to the phrase `last`. Later ones may be only
 // partly spelled, but `last` can't lead to those.
 spec fn has_finished(spelled: [List<Piece>], seen: [PhraseId], done: [Piece], last: Int) -> Bool {
-  last < spelled.size and every id in seen { id > last or covers(done, spelled[id]) }
+  last < spelled.size and every id in seen { id > last or mentions_all(done, spelled[id]) }
 }
 
 // Whether the stack says all that's left of `whole`, and each phrase on it can be skipped if it has
@@ -40,14 +40,14 @@ spec fn is_on_track(
   is_on_track(spelled, seen, next, waiting[..waiting.size - 1], whole)
 }
 
-spec fn has_seen_labels(all: [Phrase], seen: [PhraseId], done: [Piece]) -> Bool {
+spec fn has_seen_own_phrases(all: [Phrase], seen: [PhraseId], done: [Piece]) -> Bool {
   all.size <= 1 << 56 and every id, phrase in all {
-    if phrase is :label(element) and mentions(done, element) { seen.has(id) }
+    if phrase is :own(element) and mentions(done, element) { seen.has(id) }
   }
 }
 
 proof fn repeats_add_nothing(done: [Piece], more: [Piece]) {
-  require covers(done, more)
+  require mentions_all(done, more)
   claim first_mentions(done + more) == first_mentions(done)
 
   if more.size > 0 { repeats_add_nothing(done, more[..more.size - 1]) }
@@ -62,7 +62,7 @@ proof fn mark_seen(
   id: PhraseId,
 ) {
   require is_on_track(spelled, seen, done, waiting, whole)
-  require id < spelled.size, covers(done, spelled[id])
+  require id < spelled.size, mentions_all(done, spelled[id])
   claim is_on_track(spelled, seen + [id], done, waiting, whole)
   decreases waiting.size
 
@@ -84,22 +84,22 @@ proof fn after_pop(
 ) {
   require id < phrases.all.size
   require is_on_track(phrases.spelled, seen, done, waiting + [(id, through)], whole)
-  require has_seen_labels(phrases.all, seen, done)
+  require has_seen_own_phrases(phrases.all, seen, done)
 
   spec spelled = phrases.spelled
   spec next = done + reached_through(spelled[id], through)
   claim if seen.has(id) {
     first_mentions(next) == first_mentions(done)
       and is_on_track(spelled, seen, next, waiting, whole)
-      and has_seen_labels(phrases.all, seen, next)
+      and has_seen_own_phrases(phrases.all, seen, next)
   }
 
   claim is_on_track(spelled, seen + [id], next, waiting, whole)
   claim has_finished(spelled, seen + [id], done, id - 1)
-  claim has_seen_labels(phrases.all, seen + [id], done)
-  claim if not seen.has(id) and phrases.all[id] is :label(element) {
+  claim has_seen_own_phrases(phrases.all, seen + [id], done)
+  claim if not seen.has(id) and phrases.all[id] is :own(element) {
     first_mentions(next) == first_mentions(done) + [Piece { element, through }]
-      and has_seen_labels(phrases.all, seen + [id], next)
+      and has_seen_own_phrases(phrases.all, seen + [id], next)
   }
 
   claim if phrases.all[id] is :reference(target, part) {

@@ -1,4 +1,5 @@
-// Why a depth-first walk of a forest visits each element once.
+// Why a depth-first walk visits each element once, and follows it with all that's inside it, and so
+// why positions in the walk tell which elements are inside which.
 part of tree
 
 // Whether each element has been found as often as its parent has been visited, or once if it has
