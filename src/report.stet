@@ -119,7 +119,7 @@ pub fn with_line_feed(line: Str) -> Text {
 }
 
 // What the transcript has for one element.
-type Entry = announced(name: ShownName?, source: Source?) | read_with_line(Int)
+type Entry = announced(ShownName?) | read_with_line(Int)
 
 fn Report.write_transcript<E>(self, max_words: MaxWords?, print: fn(Str) fails E) fails E {
   // Each visible element has exactly one entry, in reading order, and it's the right one.
@@ -153,13 +153,13 @@ fn Report.next_entry(self, at: Size, max_words: MaxWords?, edit speakers: Speake
   proof pieces_have_words(@dump, @tree.ownership, index)
   proof closed_lines_stay_closed(@tree, @reading_order, at)
   proof no_text_is_lost(@dump, @tree.ownership, max_words, @reading_order, at)
-  name = @names.name(@dump, index) else return :announced(none, none)
+  name = @names.name(@dump, index) else return :announced(none)
   prove is_name_of(name, @dump, @tree.ownership, index)
   limit = word_limit(role, max_words)
   shown = shortened(name.text, limit)
 
   // A container is read through, even where its label is inside it.
-  if not kind_of(role).is_named_by_children { return :announced(shown, name.source) }
+  if not kind_of(role).is_named_by_children { return :announced(shown) }
 
   // Elements are read from the outside in, so the last line around a text is the nearest.
   prove every part, lines in speakers.by_part {
@@ -175,7 +175,7 @@ fn Report.next_entry(self, at: Size, max_words: MaxWords?, edit speakers: Speake
 
   // A text would be lost if it were read with a line that has left out some of its words.
   speakers.add(at, whole_pieces(@dump, name.pieces, limit))
-  :announced(shown, name.source)
+  :announced(shown)
 }
 
 fn Report.is_around(self, outer: Size, inner: Size) -> Bool {
@@ -190,9 +190,8 @@ spec fn Report.is_right_entry(self, at: Size, max_words: MaxWords?, entry: Entry
   other = read_with(@dump, @tree.ownership, max_words, @reading_order, at)
   match entry {
     :read_with_line(line) => other is some(around) and line == @line_at(around)
-    :announced(name, source) => other is none
-      and is_shown_name(name, @dump, @tree.ownership, max_words, @reading_order[at])
-      and source == source_of(@dump, @tree.ownership, @reading_order[at])
+    :announced(name) =>
+      other is none and is_shown_name(name, @dump, @tree.ownership, max_words, @reading_order[at])
   }
 }
 
@@ -204,17 +203,20 @@ spec fn Report.line_at(self, at: Size) -> Int {
 
 fn Report.write_entry<E>(self, index: Size, entry: Entry, print: fn(Str) fails E) fails E {
   proved require index < @dump.elements.size
-  proved require if entry is :announced(_, source) { source == @names.source(index) }
 
   // Whatever its entry, an element's row ends with all its spoken states.
   claim before Report.row(_, about, said) {
     about == index
-      and said.ends_with(spoken_states(@dump.elements[index], @names.source(index)).join(", "))
+      and said.ends_with(
+        spoken_states(@dump.elements[index], source_of(@dump, @tree.ownership, index)).join(", ")
+      )
   }
 
+  element = @dump.elements[index]
+  source = @names.source(index)
   print(@row(index, match entry {
-    :announced(name, source) => announce(@dump.elements[index], name, source)
-    :read_with_line(line) => announce_read_with(@dump.elements[index], line, @names.source(index))
+    :announced(name) => announce(element, name, source)
+    :read_with_line(line) => announce_read_with(element, line, source)
   }))
 }
 

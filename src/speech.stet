@@ -5,7 +5,7 @@ import ./names { Source }
 import ./roles { kind_of }
 import ./shortening { ShownName }
 
-pub fn announce(element: Element, name: ShownName?, source: Source? = none) -> Text {
+pub fn announce(element: Element, name: ShownName?, source: Source?) -> Text {
   var parts = List<Text>()
   if name is some(shown) {
     parts.push(quoted_with_count(shown))

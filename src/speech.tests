@@ -4,7 +4,8 @@ import ./helpers { printed }
 
 fn said(line: Str) -> Text {
   element = parse_element(line, 1)
-  announce(element, element.label.map(text => ShownName { text }))
+  text = element.label else return announce(element, none, none)
+  announce(element, ShownName { text }, :own_label)
 }
 
 test "the name comes first, then the role and the states" {
@@ -15,9 +16,9 @@ test "the name comes first, then the role and the states" {
 
 test "the count of the words left out follows the closing quote" {
   button = parse_element("button disabled", 1)
-  expect announce(button, ShownName { text: `"A"`, words_left_out: 1 })
+  expect announce(button, ShownName { text: `"A"`, words_left_out: 1 }, :own_label)
     == `"\"A\"" (+1 word), button, disabled`
-  expect announce(button, ShownName { text: "A", words_left_out: 1200 })
+  expect announce(button, ShownName { text: "A", words_left_out: 1200 }, :own_label)
     == `"A" (+1200 words), button, disabled`
 }
 
@@ -94,7 +95,7 @@ test "an attribute's words read back whole from its quotes" (fragments: List<Fra
   value = fragments.map(fragment => fragment.text).join("")
   for key in keys_with_words.words() {
     element = Element { line: 1, role: "group", states: [State { key, value }] }
-    spoken = announce(element, none)
+    spoken = announce(element, none, none)
     shown = spoken.trim_prefix("group, {key} ")
     expect shown.starts_with(`"`)
     read_back = parse_element("group {key}={shown}", 1)
