@@ -3,8 +3,9 @@ import cli
 import io
 import system
 import ./dump { parse_dump }
-import ./report { Report, printable, with_line_feed }
+import ./report { Report }
 import ./shortening { MaxWords }
+import ./terminal { printable, with_line_feed }
 
 // Prints what a screen reader would encounter in an indented dump of interface elements.
 // Reads standard input if FILE is - or is left out. Exits with 1 if a control is unnamed.

@@ -2,7 +2,7 @@
 part lemmas/report
 
 import ./dump { Dump }
-import ./names { Name, Names, Source, is_name_of, words_of }
+import ./names { Name, Names, Source, is_name_of }
 import ./naming_rules {
   is_traced, name_words, nothing_shows_in_unnamed, pieces_have_words, pieces_of,
   shows_label_or_title_in, source_of, spoken,
@@ -13,12 +13,14 @@ import ./roles { is_container_role, is_control_role, is_field_role, kind_of }
 import ./shortening { MaxWords, ShownName, shortened, whole_pieces, word_limit }
 import ./speakers { Speakers }
 import ./speech { announce, announce_read_with, quoted, spoken_states }
+import ./traces { trace_of }
 import ./transcript_rules {
   finds_last_speaker, is_shown_name, last_speaker, no_text_is_lost, read_with, shown_pieces,
   speaks_for,
 }
 import ./tree { Tree, later_is_nearer, visits_each_visible_once }
 import ./warnings { Warning, find_warnings }
+import ./terminal { printable, with_line_feed }
 
 pub type Report {
   dump: Dump,
@@ -109,13 +111,6 @@ pub fn Report.whole_text(self, max_words: MaxWords?) -> Text {
   var output = ""
   @write(max_words, line => output.add(with_line_feed(line)))
   output
-}
-
-// Every line of a report goes through this, so nothing in a dump can split one.
-pub fn with_line_feed(line: Str) -> Text {
-  proved require not line.has('\n')
-
-  "{line}\n"
 }
 
 // What the transcript has for one element.
@@ -246,15 +241,15 @@ fn Report.write_sources<E>(self, print: fn(Str) fails E) fails E {
 fn Report.write_source<E>(self, index: Size, name: Name, print: fn(Str) fails E) fails E {
   // Each part is traced once, in order. An own label, a title or a placeholder is on the element's
   // own line.
-  claim before Report.describe(_, piece) { name.pieces.get(Report.describe.calls.size) == piece }
+  claim before trace_of(_, piece) { name.pieces.get(trace_of.calls.size) == piece }
   claim if succeeds and name.source is not :own_label | :title | :placeholder {
-    Report.describe.calls.size == name.pieces.size
+    trace_of.calls.size == name.pieces.size
   }
 
   role_and_id = @dump.elements[index].role_and_id()
   print(@row(index, "{role_and_id}: {quoted(name.text)} from {name.source.description}"))
   if not name.source.lists_parts { return }
-  for piece in name.pieces { print("    {printable(@describe(piece))}") }
+  for piece in name.pieces { print("    - {printable(trace_of(@dump, piece))}") }
 }
 
 // Plain text isn't worth listing as its own source.
@@ -266,23 +261,6 @@ fn Report.has_name_to_trace(self, index: Size) -> Bool {
   source != :own_label or @dump.elements[index].role != "text"
 }
 
-fn Report.describe(self, piece: Piece) -> Text {
-  words = words_of(@dump, piece)
-  var text = "- {quoted(words.text)} is "
-  if words.source != :own_label { text.add("the {words.source.description} of ") }
-  text.add(@locate(piece.element))
-  if piece.through is some(target) and target != piece.element {
-    text.add(", inside {@locate(target)}")
-  }
-
-  text
-}
-
-fn Report.locate(self, index: Size) -> Text {
-  element = @dump.elements[index]
-  "{if @dump.is_hidden[index] { "hidden " } else { "" }}{element.role_and_id()} on line {element.line}"
-}
-
 // Puts an element's line number before some text about it.
 fn Report.row(self, index: Size, text: Str) -> Text {
   // Nothing in a dump can split a row, and so pass for another element's.
@@ -291,16 +269,4 @@ fn Report.row(self, index: Size, text: Str) -> Text {
   width = "{@dump.elements[@dump.elements.size - 1].line}".size
   number = "{@dump.elements[index].line}".pad_end(width)
   "  line {number}  {printable(text)}"
-}
-
-// A dump comes from a stranger's bug report, so it mustn't be able to drive the terminal.
-pub fn printable(text: Str) -> Text {
-  claim not result.has('\n')
-
-  var safe = ""
-  for c in text.chars {
-    if c.is_unsafe_to_print() { safe.add("\\u\{{Int(c).hex(4)}}") } else { safe.push_char(c) }
-  }
-
-  safe
 }
