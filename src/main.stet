@@ -4,6 +4,7 @@ import io
 import system
 import ./dump { parse_dump }
 import ./report { Report }
+import ./sections { write_report }
 import ./shortening { MaxWords }
 import ./terminal { printable, with_line_feed }
 
@@ -33,7 +34,7 @@ fn main() -> u8 {
 
   // No dump passes without a report.
   claim if cli.read returned _ and Report.new never called { result == 2 }
-  claim Report.write returned _ or not (io.with_stdout returned _)
+  claim write_report returned _ or not (io.with_stdout returned _)
 
   options = cli.read<Options>("axread") catch e { return cli.report(e) }
   input = io.reader_or_stdin(options.file?.path()).read_all() catch e {
@@ -48,7 +49,9 @@ fn main() -> u8 {
   // The option is a list so that a bad value is refused even if a good one follows it.
   max_words = options.max_words.last()
   report = Report(dump)
-  io.with_stdout(add => report.write(max_words, line => add(with_line_feed(line)))) catch e {
+  io.with_stdout(
+    add => write_report(report, max_words, line => add(with_line_feed(line)))
+  ) catch e {
     return complain(exit_output_lost, "the output is incomplete: {e}")
   }
 

@@ -1,29 +1,33 @@
 // Why looking a text's parts up in `Speakers` finds the line that the rules read it with.
-part of report
+part of transcript
 
 // Whether this line shows a name that has this part, and isn't a container's.
-spec fn Report.shows_part(self, at: Size, max_words: MaxWords?, part: Size) -> Bool {
-  at < @reading_order.size
-    and read_with(@dump, @tree.ownership, max_words, @reading_order, at) is none
-    and not is_container_role(@dump.elements[@reading_order[at]].role)
-    and source_of(@dump, @tree.ownership, @reading_order[at]) is not none
-    and mentions(shown_pieces(@dump, @tree.ownership, max_words, @reading_order[at]), part)
+spec fn shows_part(report: Report, at: Size, max_words: MaxWords?, part: Size) -> Bool {
+  dump = report.dump
+  ownership = report.tree.ownership
+  order = report.reading_order
+  at < order.size
+    and read_with(dump, ownership, max_words, order, at) is none
+    and not is_container_role(dump.elements[order[at]].role)
+    and source_of(dump, ownership, order[at]) is not none
+    and mentions(shown_pieces(dump, ownership, max_words, order[at]), part)
 }
 
 // Whether `speakers` has only what earlier lines show, and all that the ones around this line do.
-spec fn Report.has_speakers_before(
-  self,
+pub spec fn has_speakers_before(
+  report: Report,
   at: Size,
   max_words: MaxWords?,
   speakers: Speakers,
 ) -> Bool {
-  require at <= @reading_order.size
+  require at <= report.reading_order.size
 
-  speakers.by_part.size == @dump.elements.size and every other: Size, part: Size {
-    if other < at and @shows_part(other, max_words, part) {
+  order = report.reading_order
+  speakers.by_part.size == report.dump.elements.size and every other: Size, part: Size {
+    if other < at and shows_part(report, other, max_words, part) {
       speakers.has(other, part)
-        or at == @reading_order.size
-        or not @tree.ownership.is_inside(@reading_order[at], @reading_order[other])
+        or at == order.size
+        or not report.tree.ownership.is_inside(order[at], order[other])
     } else {
       not speakers.has(other, part)
     }
@@ -43,7 +47,7 @@ proof fn closed_lines_stay_closed(tree: Tree, order: [Size], at: Size) {
 }
 
 proof fn speakers_are_right(report: Report, at: Size, max_words: MaxWords?, speakers: Speakers) {
-  require at < report.reading_order.size, report.has_speakers_before(at, max_words, speakers)
+  require at < report.reading_order.size, has_speakers_before(report, at, max_words, speakers)
 
   spec dump = report.dump
   spec ownership = report.tree.ownership
