@@ -45,12 +45,11 @@ pub fn next_entry(
   // A container is read through, even where its label is inside it.
   if not kind_of(role).is_named_by_children { return :announced(shown) }
 
-  // Elements are read from the outside in, so the last line around a text is the nearest.
-  prove every part, lines in speakers.by_part {
-    every other in lines { speakers.has(other, part) and other < at }
-  }
-
+  proof speakers_are_earlier(report, at, max_words, speakers)
   speakers.drop_closed(name.pieces, other => is_around(report, other, at))
+
+  // Elements are read from the outside in, so the last line around a text is the nearest.
+  proof speakers_are_earlier(report, at, max_words, speakers)
   proof speakers_are_right(report, at, max_words, speakers)
   if role == "text"
       and speakers.last_with_all(name.pieces, other => is_around(report, other, at))

@@ -46,6 +46,13 @@ proof fn closed_lines_stay_closed(tree: Tree, order: [Size], at: Size) {
   }
 }
 
+proof fn speakers_are_earlier(report: Report, at: Size, max_words: MaxWords?, speakers: Speakers) {
+  require at < report.reading_order.size, has_speakers_before(report, at, max_words, speakers)
+  claim every part, lines in speakers.by_part {
+    every other in lines { speakers.has(other, part) and other < at }
+  }
+}
+
 proof fn speakers_are_right(report: Report, at: Size, max_words: MaxWords?, speakers: Speakers) {
   require at < report.reading_order.size, has_speakers_before(report, at, max_words, speakers)
 
