@@ -1,4 +1,6 @@
+import server/scenarios { CommandResult }
 import ./dump { parse_dump }
+import ./main as command
 import ./report { Report }
 import ./sections { whole_text }
 import ./shortening { MaxWords }
@@ -6,4 +8,15 @@ import ./shortening { MaxWords }
 // The whole report on a dump.
 pub fn printed(text: Str, max_words: MaxWords? = none) -> Text {
   whole_text(Report(parse_dump(text)), max_words)
+}
+
+pub const small_dump = "main\n  button \"Go\"\n  link \"Old\" hidden\n"
+
+// Runs a scene on a simulated machine that has the real command, and `small_dump` in the file "in".
+pub fn with_tool(scene: fn()) {
+  scenarios.run(command.main, autostart: false, files: [("in", small_dump)], scene)
+}
+
+pub fn refused(message: Str) -> CommandResult {
+  CommandResult { exit_code: 2, stderr: "axread: {message}\n" }
 }

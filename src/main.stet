@@ -24,7 +24,7 @@ const exit_unnamed_controls: u8 = 1
 const exit_bad_input: u8 = 2
 const exit_output_lost: u8 = 3
 
-fn main() -> u8 {
+pub fn main() -> u8 {
   // Every dump that parses gets a report, and once that's written, the exit code says whether it
   // has an unnamed control.
   claim after parse_dump(_) returned _ { Report.new returned _ and io.with_stdout called }

@@ -1,7 +1,6 @@
 // These tests run the real main on a simulated machine.
 import server/scenarios { CommandResult, run_command, start_command, write_file }
-
-const small_dump = "main\n  button \"Go\"\n  link \"Old\" hidden\n"
+import ./helpers { refused, small_dump, with_tool }
 
 const small_report = """
   Transcript (2)
@@ -14,10 +13,6 @@ const small_report = """
   Unnamed controls (0)
 
   """
-
-fn with_tool(scene: fn()) {
-  scenarios.run(main, autostart: false, files: [("in", small_dump)], scene)
-}
 
 test "a dump is read from a file or from standard input" with scenarios {
   with_tool(() => {
@@ -56,12 +51,10 @@ test "warnings come last, and don't change the exit code" with scenarios {
 
 test "input that can't be read exits with 2, and prints no report" with scenarios {
   with_tool(() => {
-    expect run_command("x")
-      == CommandResult { exit_code: 2, stderr: "axread: \"x\": no such file or folder\n" }
-    expect run_command("", input: [0xff])
-      == CommandResult { exit_code: 2, stderr: "axread: the dump isn't UTF-8 text\n" }
+    expect run_command("x") == refused("\"x\": no such file or folder")
+    expect run_command("", input: [0xff]) == refused("the dump isn't UTF-8 text")
     expect run_command("", input: "main\n  button \"Go")
-      == CommandResult { exit_code: 2, stderr: "axread: line 2: a closing quote is missing\n" }
+      == refused("line 2: a closing quote is missing")
   })
 }
 
@@ -85,10 +78,7 @@ test "a reader that goes away ends the tool with 141" with scenarios {
 test "a dump whose lines end in a lone CR doesn't pass as having no unnamed control"
     with scenarios {
   with_tool(() => {
-    refusal = CommandResult {
-      exit_code: 2,
-      stderr: "axread: line 1: a line must end with LF or CR LF\n",
-    }
+    refusal = refused("line 1: a line must end with LF or CR LF")
 
     expect run_command("", input: "// A dump\rmain\r  button\r") == refusal
     expect run_command("", input: "main\r  button\r") == refusal
@@ -105,19 +95,18 @@ test "a space after a comma doesn't drop an id from a list" with scenarios {
       """
 
     message = "a list of ids can't end in a comma"
-    expect run_command("", input: dump)
-      == CommandResult { exit_code: 2, stderr: "axread: line 2: {message}\n" }
+    expect run_command("", input: dump) == refused("line 2: {message}")
     expect run_command("", input: "button #a \"Go\"\nmain\n  group hidden aria-owns=a,\n")
-      == CommandResult { exit_code: 2, stderr: "axread: line 3: {message}\n" }
+      == refused("line 3: {message}")
   })
 }
 
 test "a bare alt, or a for with two ids, refuses the dump" with scenarios {
   with_tool(() => {
     expect run_command("", input: "link\n  img alt\n")
-      == CommandResult { exit_code: 2, stderr: "axread: line 2: alt needs a value, as in alt=x\n" }
+      == refused("line 2: alt needs a value, as in alt=x")
     expect run_command("", input: "label \"Name\" for=\"first last\"\ntextbox #first\n")
-      == CommandResult { exit_code: 2, stderr: "axread: line 1: expected one id\n" }
+      == refused("line 1: expected one id")
   })
 }
 
@@ -482,10 +471,6 @@ test "a text that's read with another line keeps its states" with scenarios {
   with_tool(() => {
     expect run_command("", input: dump) == CommandResult { stdout }
   })
-}
-
-fn refused(message: Str) -> CommandResult {
-  CommandResult { exit_code: 2, stderr: "axread: {message}\n" }
 }
 
 test "stray punctuation doesn't become part of a value" with scenarios {

@@ -18,15 +18,16 @@ test "only plain text has no limit" {
 }
 
 // What each line of the transcript says, for a dump of at most nine lines.
-fn said(dump: Str, max_words: MaxWords) -> List<Text> {
+fn transcript_of(dump: Str, max_words: MaxWords) -> List<Text> {
   (transcript, _) = printed(dump, max_words).cut_text("\n\n")
   transcript.lines()[1..].map(line => "{line["  line 1  ".size..]}")
 }
 
 test "any space separates words, and a glyph between spaces is one" {
   space = each(`\t`, `\n`, "   ", "\u{a0}", "\u{3000}")
-  expect said("button \"{space}a{space}b{space}c{space}\"", 2) == [`"a b" (+1 word), button`]
-  expect said("button \"\u{f00d} Close\"", 1) == ["\"\u{f00d}\" (+1 word), button"]
+  expect transcript_of("button \"{space}a{space}b{space}c{space}\"", 2)
+    == [`"a b" (+1 word), button`]
+  expect transcript_of("button \"\u{f00d} Close\"", 1) == ["\"\u{f00d}\" (+1 word), button"]
 }
 
 test "a text is only read with a shortened name that shows all its words" {
@@ -36,12 +37,12 @@ test "a text is only read with a shortened name that shows all its words" {
       text "continue later"
     """
 
-  expect said(dump, 1) == [`"Save" (+3 words), button`, `"Save and"`, `"continue later"`]
-  expect said(dump, 2)
+  expect transcript_of(dump, 1) == [`"Save" (+3 words), button`, `"Save and"`, `"continue later"`]
+  expect transcript_of(dump, 2)
     == [`"Save and" (+2 words), button`, "(text read with line 1)", `"continue later"`]
-  expect said(dump, 3)
+  expect transcript_of(dump, 3)
     == [`"Save and continue" (+1 word), button`, "(text read with line 1)", `"continue later"`]
-  expect said(dump, 4)
+  expect transcript_of(dump, 4)
     == [`"Save and continue later", button`, "(text read with line 1)", "(text read with line 1)"]
 }
 
@@ -52,7 +53,7 @@ test "a part after the cut isn't shown, even if it's short or is spelled like on
       text "Go"
     """
 
-  expect said(dump, 2) == [`"Go back" (+2 words), link`, `"Go back home"`, `"Go"`]
+  expect transcript_of(dump, 2) == [`"Go back" (+2 words), link`, `"Go back home"`, `"Go"`]
 }
 
 test "a text that's cut from the nearest name is read with one further out that shows it" {
@@ -63,7 +64,7 @@ test "a text that's cut from the nearest name is read with one further out that 
         text #price "$90"
     """
 
-  expect said(dump, 2) == [
+  expect transcript_of(dump, 2) == [
     `"$90", link`,
     `"Trail shoe" (+1 word), heading`,
     "(text read with line 2)",
@@ -78,5 +79,6 @@ test "a text that's cut from a name speaks for the texts inside it" {
         text "Save draft"
     """
 
-  expect said(dump, 1) == [`"Save" (+1 word), button`, `"Save draft"`, "(text read with line 2)"]
+  expect transcript_of(dump, 1)
+    == [`"Save" (+1 word), button`, `"Save draft"`, "(text read with line 2)"]
 }

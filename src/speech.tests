@@ -2,15 +2,15 @@ import ./attributes { AttributeKind }
 import ./element { parse_element }
 import ./helpers { printed }
 
-fn said(line: Str) -> Text {
+fn announced(line: Str) -> Text {
   element = parse_element(line, 1)
   text = element.label else return announce(element, none, none)
   announce(element, ShownName { text }, :own_label)
 }
 
 test "the name comes first, then the role and the states" {
-  expect said(`heading level=2 "A \"b\" \\"`) == `"A \"b\" \\", heading, level 2`
-  expect said(`textbox "A" required value=true describedby=hint`)
+  expect announced(`heading level=2 "A \"b\" \\"`) == `"A \"b\" \\", heading, level 2`
+  expect announced(`textbox "A" required value=true describedby=hint`)
     == `"A", textbox, required, value "true"`
 }
 
@@ -23,30 +23,33 @@ test "the count of the words left out follows the closing quote" {
 }
 
 test "only a control is called unnamed" {
-  expect said("button") == "(unnamed), button" and said("list") == "list"
+  expect announced("button") == "(unnamed), button" and announced("list") == "list"
 }
 
 test "text and plain containers have no role to say" {
-  expect said(`text "Hello"`) == `"Hello"`
-  expect said("generic") == "(silent generic)"
-  expect said("none") == "(silent none)" and said("presentation") == "(silent presentation)"
+  expect announced(`text "Hello"`) == `"Hello"`
+  expect announced("generic") == "(silent generic)"
+  expect announced("none") == "(silent none)"
+    and announced("presentation") == "(silent presentation)"
 }
 
 test "a state that's off is only said where a user would hear it" {
-  expect said(`checkbox "A" checked=false disabled=false`) == `"A", checkbox, not checked`
-  expect said(`button "A" expanded=False pressed=mixed`) == `"A", button, collapsed, partly pressed`
-  expect said(`tab "A" pressed=false selected=false`) == `"A", tab, not pressed, not selected`
+  expect announced(`checkbox "A" checked=false disabled=false`) == `"A", checkbox, not checked`
+  expect announced(`button "A" expanded=False pressed=mixed`)
+    == `"A", button, collapsed, partly pressed`
+  expect announced(`tab "A" pressed=false selected=false`) == `"A", tab, not pressed, not selected`
 }
 
 test "the ids in other references are never said" {
   key = each("activedescendant", "controls", "describedby", "details", "errormessage", "flowto")
-  expect said("list {key}=x") == "list" and attribute_kind(key) != :unknown
+  expect announced("list {key}=x") == "list" and attribute_kind(key) != :unknown
 }
 
 test "a slider's or a field's words aren't taken for a state that's on or off" {
-  expect said(`slider "Blend" valuetext="Mixed"`) == `"Blend", slider, valuetext "Mixed"`
-  expect said(`textbox "Answer" placeholder="False"`) == `"Answer", textbox, placeholder "False"`
-  expect said(`radio "A" description="True"`) == `"A", radio, description "True"`
+  expect announced(`slider "Blend" valuetext="Mixed"`) == `"Blend", slider, valuetext "Mixed"`
+  expect announced(`textbox "Answer" placeholder="False"`)
+    == `"Answer", textbox, placeholder "False"`
+  expect announced(`radio "A" description="True"`) == `"A", radio, description "True"`
 }
 
 // These are all the properties that ARIA gives the type "string", and `title` and `value`.
@@ -57,11 +60,11 @@ const keys_with_words = """
 
 test "an attribute that holds words says them in the same way, whatever they are" {
   for key in keys_with_words.words() {
-    ordinary = said("slider {key}=Warm")
+    ordinary = announced("slider {key}=Warm")
     expect ordinary.contains("Warm")
     for token in "True False Mixed Undefined None On Off Yes No 0 1".words() {
       for word in ["{token}", token.lower_ascii(), token.upper_ascii()] {
-        expect said("slider {key}={word}") == ordinary.replace("Warm", word)
+        expect announced("slider {key}={word}") == ordinary.replace("Warm", word)
       }
     }
   }
