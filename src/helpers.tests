@@ -1,5 +1,6 @@
 import server/scenarios { CommandResult }
 import ./dump { parse_dump }
+import ./element { Element }
 import ./main as command
 import ./report { Report }
 import ./sections { whole_text }
@@ -20,3 +21,18 @@ pub fn with_tool(scene: fn()) {
 pub fn refused(message: Str) -> CommandResult {
   CommandResult { exit_code: 2, stderr: "axread: {message}\n" }
 }
+
+// The element on a dump's first line.
+pub fn parsed(text: Str) -> Element { parse_dump(text).elements[0] }
+
+// Why a dump is refused.
+pub fn problem(text: Str) -> Text {
+  _ = parsed(text) catch e { return e.message }
+  "no problem"
+}
+
+// These are all the properties that ARIA gives the type "string", and `title` and `value`.
+pub const keys_with_words = """
+  braillelabel brailleroledescription colindextext description keyshortcuts placeholder
+  roledescription rowindextext title value valuetext
+  """

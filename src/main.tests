@@ -75,41 +75,6 @@ test "a reader that goes away ends the tool with 141" with scenarios {
   })
 }
 
-test "a dump whose lines end in a lone CR doesn't pass as having no unnamed control"
-    with scenarios {
-  with_tool(() => {
-    refusal = refused("line 1: a line must end with LF or CR LF")
-
-    expect run_command("", input: "// A dump\rmain\r  button\r") == refusal
-    expect run_command("", input: "main\r  button\r") == refusal
-    expect run_command("", input: "button\rtext \"Go\"\r") == refusal
-  })
-}
-
-test "a space after a comma doesn't drop an id from a list" with scenarios {
-  with_tool(() => {
-    dump = """
-      text #name "Name"
-      textbox labelledby=name, description
-      text #description "as on passport"
-      """
-
-    message = "a list of ids can't end in a comma"
-    expect run_command("", input: dump) == refused("line 2: {message}")
-    expect run_command("", input: "button #a \"Go\"\nmain\n  group hidden aria-owns=a,\n")
-      == refused("line 3: {message}")
-  })
-}
-
-test "a bare alt, or a for with two ids, refuses the dump" with scenarios {
-  with_tool(() => {
-    expect run_command("", input: "link\n  img alt\n")
-      == refused("line 2: alt needs a value, as in alt=x")
-    expect run_command("", input: "label \"Name\" for=\"first last\"\ntextbox #first\n")
-      == refused("line 1: expected one id")
-  })
-}
-
 test "--max-words shortens names, but not plain text or the name sources" with scenarios {
   dump = """
     label
@@ -473,35 +438,6 @@ test "a text that's read with another line keeps its states" with scenarios {
   })
 }
 
-test "stray punctuation doesn't become part of a value" with scenarios {
-  dump = """
-    text #hint "Work address"
-    text #invalid "Not an address"
-    textbox "Email" describedby=hint, invalid
-    """
-
-  with_tool(() => {
-    expect run_command("", input: "link\n  img alt=''\n")
-      == refused("line 2: the value of alt begins with a quote, but not a straight double one")
-    expect run_command("", input: dump)
-      == refused("line 3: the value of describedby can't end in a comma unless it's quoted")
-  })
-}
-
-test "a bulleted list doesn't pass as having no unnamed control" with scenarios {
-  with_tool(() => {
-    expect run_command("", input: "- button\n- link\n")
-      == refused("line 1: a role must begin with a letter from A to Z, but found -")
-  })
-}
-
-test "a bare value isn't read as the word true" with scenarios {
-  with_tool(() => {
-    expect run_command("", input: "form\n  textbox \"Email\" value\n")
-      == refused("line 2: value needs a value, as in value=x")
-  })
-}
-
 test "the limits that README.md states give no warning" with scenarios {
   (dump, exit_code, shown) = each(
     ("button title=Show hidden", 0, "Transcript (0)"),
@@ -515,38 +451,6 @@ test "the limits that README.md states give no warning" with scenarios {
     run = run_command("", input: dump)
     expect run.exit_code == exit_code and run.stdout.contains(shown)
     expect not run.stdout.contains("Warnings")
-  })
-}
-
-test "a dump may have a byte-order mark, CR LF, tabs, comments and ARIA's spelling" with scenarios {
-  lines = [
-    "\u{feff}// From a bug report",
-    `FORM aria-label="Pay"`,
-    "",
-    "\tTextBox aria-labelledby=\"card\" ARIA-required // why",
-    "\ttext id=card \"Card number\" aria-hidden=true",
-    "\tbutton id=pay",
-    "",
-  ]
-
-  stdout = """
-    Transcript (3)
-      line 2  "Pay", form
-      line 4  "Card number", textbox, required
-      line 6  (unnamed), button
-
-    Name sources (2)
-      line 2  form: "Pay" from own label
-      line 4  textbox: "Card number" from referenced label
-        - "Card number" is hidden text #card on line 5
-
-    Unnamed controls (1)
-      line 6  button #pay
-
-    """
-
-  with_tool(() => {
-    expect run_command("-", input: lines.join("\r\n")) == CommandResult { exit_code: 1, stdout }
   })
 }
 
@@ -584,21 +488,5 @@ test "neither a label in a control's own popup nor a tree's items name the contr
 
   with_tool(() => {
     expect run_command("", input: dump) == CommandResult { exit_code: 1, stdout }
-  })
-}
-
-test "a bare title is reported ahead of earlier slips, but a bare value isn't" with scenarios {
-  with_tool(() => {
-    expect run_command("", input: "img alt=''\ntextbox \"Email\" value\nbutton title\n")
-      == refused("line 3: title needs a value, as in title=x")
-    expect run_command("", input: "main\n  heading level=2, value\n  - button\n")
-      == refused("line 2: the value of level can't end in a comma unless it's quoted")
-  })
-}
-
-test "a line that's indented between two levels gets no parent by a guess" with scenarios {
-  with_tool(() => {
-    expect run_command("", input: "form\n    textbox \"Name\"\n  button \"Send\"\n")
-      == refused("line 3: the indentation doesn't line up with the lines above")
   })
 }

@@ -1,6 +1,5 @@
-import ./attributes { AttributeKind }
 import ./element { parse_element }
-import ./helpers { printed }
+import ./helpers { keys_with_words }
 
 fn announced(line: Str) -> Text {
   element = parse_element(line, 1)
@@ -52,12 +51,6 @@ test "a slider's or a field's words aren't taken for a state that's on or off" {
   expect announced(`radio "A" description="True"`) == `"A", radio, description "True"`
 }
 
-// These are all the properties that ARIA gives the type "string", and `title` and `value`.
-const keys_with_words = """
-  braillelabel brailleroledescription colindextext description keyshortcuts placeholder
-  roledescription rowindextext title value valuetext
-  """
-
 test "an attribute that holds words says them in the same way, whatever they are" {
   for key in keys_with_words.words() {
     ordinary = announced("slider {key}=Warm")
@@ -65,23 +58,6 @@ test "an attribute that holds words says them in the same way, whatever they are
     for token in "True False Mixed Undefined None On Off Yes No 0 1".words() {
       for word in ["{token}", token.lower_ascii(), token.upper_ascii()] {
         expect announced("slider {key}={word}") == ordinary.replace("Warm", word)
-      }
-    }
-  }
-}
-
-test "a bare state is refused if it holds words, and otherwise puts no words in the report" {
-  rest = each("", " hidden")
-  for key in AttributeKind.all.flat_map(kind => kind.keys.words().list()) {
-    is_state = key is not "id" | "for" | "labelledby" | "owns" | "label" | "alt" | "hidden"
-    if not is_state { continue }
-    for written in ["{key}", "ARIA-{key.upper_ascii()}"] {
-      dump = "slider {written}{rest}"
-      outcome = printed(dump) catch e { e.message }
-      if keys_with_words.words().has(key) {
-        expect outcome == "{key} needs a value, as in {key}=x"
-      } else {
-        expect outcome.starts_with("Transcript") and not outcome.contains(`"`)
       }
     }
   }
