@@ -427,33 +427,6 @@ test "a reference to an icon-font glyph supplies no text" {
     """
 }
 
-test "a placeholder or a description can't pass for a state" {
-  dump = """
-    textbox labelledby="a, b" placeholder="Name, required"
-    slider "Heat" valuetext="Mixed" description="Say \\"hot\\"" required
-    searchbox "Find" placeholder="" keyshortcuts=Alt+F
-    text #a "Full" hidden
-    text #b "name" hidden
-    """
-
-  expect printed(dump) == """
-    Transcript (3)
-      line 1  "Full name", textbox, placeholder "Name, required"
-      line 2  "Heat", slider, valuetext "Mixed", description "Say \\"hot\\"", required
-      line 3  "Find", searchbox, placeholder "", keyshortcuts "Alt+F"
-
-    Name sources (3)
-      line 1  textbox: "Full name" from referenced label
-        - "Full" is hidden text #a on line 4
-        - "name" is hidden text #b on line 5
-      line 2  slider: "Heat" from own label
-      line 3  searchbox: "Find" from own label
-
-    Unnamed controls (0)
-
-    """
-}
-
 test "the states of a text that's read with another line are escaped too" {
   dump = """
     button value="a\\nb"

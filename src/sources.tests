@@ -51,13 +51,6 @@ test "a title or a placeholder that's a part of a name says so" {
     """
 }
 
-test "a title or a placeholder is a state, as it's written, unless it's the name's source" {
-  expect printed(`textbox title=A placeholder=" B"`)
-    .contains(`"A", textbox, placeholder " B"` + "\n")
-  expect printed(`textbox title="" placeholder=B`).contains(`"B", textbox, title ""` + "\n")
-  expect printed(`button #a labelledby=a title=A`).contains(`"A", button, title "A"` + "\n")
-}
-
 test "a for that gives no target names nothing, whatever its label wraps" {
   dump = """
     label for=gone

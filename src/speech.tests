@@ -1,5 +1,6 @@
+import server/scenarios { CommandResult, run_command }
 import ./element { parse_element }
-import ./helpers { keys_with_words }
+import ./helpers { keys_with_words, printed, with_tool }
 
 fn announced(line: Str) -> Text {
   element = parse_element(line, 1)
@@ -80,4 +81,75 @@ test "an attribute's words read back whole from its quotes" (fragments: List<Fra
     read_back = parse_element("group {key}={shown}", 1)
     expect Element { ..read_back, title: none, placeholder: none } == element
   }
+}
+
+test "a placeholder or a description can't pass for a state" {
+  dump = """
+    textbox labelledby="a, b" placeholder="Name, required"
+    slider "Heat" valuetext="Mixed" description="Say \\"hot\\"" required
+    searchbox "Find" placeholder="" keyshortcuts=Alt+F
+    text #a "Full" hidden
+    text #b "name" hidden
+    """
+
+  expect printed(dump) == """
+    Transcript (3)
+      line 1  "Full name", textbox, placeholder "Name, required"
+      line 2  "Heat", slider, valuetext "Mixed", description "Say \\"hot\\"", required
+      line 3  "Find", searchbox, placeholder "", keyshortcuts "Alt+F"
+
+    Name sources (3)
+      line 1  textbox: "Full name" from referenced label
+        - "Full" is hidden text #a on line 4
+        - "name" is hidden text #b on line 5
+      line 2  slider: "Heat" from own label
+      line 3  searchbox: "Find" from own label
+
+    Unnamed controls (0)
+
+    """
+}
+
+test "a title or a placeholder is a state, as it's written, unless it's the name's source" {
+  expect printed(`textbox title=A placeholder=" B"`)
+    .contains(`"A", textbox, placeholder " B"` + "\n")
+  expect printed(`textbox title="" placeholder=B`).contains(`"B", textbox, title ""` + "\n")
+  expect printed(`button #a labelledby=a title=A`).contains(`"A", button, title "A"` + "\n")
+}
+
+test "a text that's read with another line keeps its states" with scenarios {
+  dump = """
+    link
+      text "WHO" title="World Health Organization"
+    cell
+      text "42" description="Over budget" invalid
+      text title="euros" disabled=false
+    textbox "Sum" value=1,000 title=Don't description="'net'," valuetext=""
+    """
+
+  stdout = """
+    Transcript (6)
+      line 1  "WHO", link
+      line 2  (text read with line 1), title "World Health Organization"
+      line 3  "42 euros", cell
+      line 4  (text read with line 3), description "Over budget", invalid
+      line 5  (text read with line 3)
+      line 6  "Sum", textbox, value "1,000", title "Don't", description "'net',", valuetext ""
+
+    Name sources (4)
+      line 1  link: "WHO" from children's text
+        - "WHO" is text on line 2
+      line 3  cell: "42 euros" from children's text
+        - "42" is text on line 4
+        - "euros" is the title of text on line 5
+      line 5  text: "euros" from title
+      line 6  textbox: "Sum" from own label
+
+    Unnamed controls (0)
+
+    """
+
+  with_tool(() => {
+    expect run_command("", input: dump) == CommandResult { stdout }
+  })
 }

@@ -1,5 +1,6 @@
+import server/scenarios { run_command }
 import ./dump { parse_dump }
-import ./helpers { printed }
+import ./helpers { printed, with_tool }
 import ./tree { Tree }
 
 fn warned(text: Str) -> List<Text> {
@@ -115,4 +116,30 @@ test "what gets a warning is still read" {
       line 4  a browser wouldn't name this listbox from its children's text
 
     """
+}
+
+test "warnings come last, and don't change the exit code" with scenarios {
+  with_tool(() => {
+    run = run_command("", input: "main owns=x")
+    expect run.exit_code == 0
+    expect run.stdout.ends_with(
+      "\n\nWarnings (1)\n  line 1  owns #x is ignored: no element has that id\n"
+    )
+  })
+}
+
+test "the limits that README.md states give no warning" with scenarios {
+  (dump, exit_code, shown) = each(
+    ("button title=Show hidden", 0, "Transcript (0)"),
+    ("textbox #t labelledby=t\n text \"typed\"", 0, `"typed", textbox`),
+    ("group #g\n combobox labelledby=g\n  option \"France\"", 0, `"France", combobox`),
+    ("button value=Submit", 1, `(unnamed), button, value "Submit"`),
+    ("main", 0, "Unnamed controls (0)"),
+  )
+
+  with_tool(() => {
+    run = run_command("", input: dump)
+    expect run.exit_code == exit_code and run.stdout.contains(shown)
+    expect not run.stdout.contains("Warnings")
+  })
 }
