@@ -3,6 +3,7 @@ import scan
 import unicode
 import ./attributes { Attribute, Form, attribute_kind, standard_key }
 import ./mistakes { Mistake, Mistakes }
+import ./tidying { tidied }
 
 // A state that's written without a value, such as `checked`, has the value "true".
 pub data State { key: Text, value: Text }
@@ -171,23 +172,4 @@ fn split_ids(list: Str) -> List<Text> {
   }
 
   ids
-}
-
-// These words as a name has them, or none if they have nothing to say.
-fn tidied(text: Str) -> Text? {
-  if is_silent(text) { none } else { unicode.words(text).join(" ") }
-}
-
-// A screen reader has no word for any of these, so a label of them alone is as good as none.
-fn is_silent(text: Str) -> Bool {
-  text.chars.all(c => {
-    c.is_space() or unicode.is_default_ignorable(c) or is_control_char(c) or is_private_use(c)
-  })
-}
-
-fn is_control_char(c: Char) -> Bool { c is '\u{0}'..='\u{1f}' | '\u{7f}'..='\u{9f}' }
-
-// Icon fonts put their glyphs here.
-fn is_private_use(c: Char) -> Bool {
-  c is '\u{e000}'..='\u{f8ff}' | '\u{f0000}'..='\u{ffffd}' | '\u{100000}'..='\u{10fffd}'
 }

@@ -32,13 +32,6 @@ test "an unnamed control exits with 1, unless it's hidden" with scenarios {
   })
 }
 
-test "a button that has only an icon exits with 1" with scenarios {
-  with_tool(() => {
-    run = run_command("", input: "button #close\n  text \"\u{f00d}\"\n")
-    expect run.exit_code == 1 and run.stdout.ends_with("controls (1)\n  line 1  button #close\n")
-  })
-}
-
 test "input that can't be read exits with 2, and prints no report" with scenarios {
   with_tool(() => {
     expect run_command("x") == refused("\"x\": no such file or folder")

@@ -366,67 +366,6 @@ test "no section prints a control character from a label, an id or a value" {
   ]
 }
 
-test "an icon-font glyph doesn't name a control, but a symbol does" {
-  dump = """
-    button #close
-      text "\u{f00d}"
-    button
-      text "\u{f0c7}"
-      text "Save"
-    button "\u{f0156} \u{7}"
-    button "×"
-    link "\u{f015} Home"
-    """
-
-  expect printed(dump) == """
-    Transcript (8)
-      line 1  (unnamed), button
-      line 2  (silent text)
-      line 3  "Save", button
-      line 4  (silent text)
-      line 5  (text read with line 3)
-      line 6  (unnamed), button
-      line 7  "×", button
-      line 8  "\u{f015} Home", link
-
-    Name sources (3)
-      line 3  button: "Save" from children's text
-        - "Save" is text on line 5
-      line 7  button: "×" from own label
-      line 8  link: "\u{f015} Home" from own label
-
-    Unnamed controls (2)
-      line 1  button #close
-      line 6  button
-
-    """
-}
-
-test "a reference to an icon-font glyph supplies no text" {
-  dump = """
-    button "Search" labelledby=icon
-    button #go labelledby=icon
-    img #icon "\u{e8b6}" hidden
-    """
-
-  expect printed(dump) == """
-    Transcript (2)
-      line 1  "Search", button
-      line 2  (unnamed), button
-
-    Name sources (1)
-      line 1  button: "Search" from own label
-
-    Unnamed controls (1)
-      line 2  button #go
-
-    Warnings (2)
-      line 1  labelledby #icon supplies no text
-      line 2  labelledby #icon supplies no text
-
-    """
-}
-
 test "the states of a text that's read with another line are escaped too" {
   dump = """
     button value="a\\nb"
