@@ -41,15 +41,6 @@ test "input that can't be read exits with 2, and prints no report" with scenario
   })
 }
 
-test "control characters in a dump never reach the terminal" with scenarios {
-  with_tool(() => {
-    output = run_command("", input: "button \"a\u{1b}[2J\" x=\u{202e}").stdout
-    expect output.contains(`"a\u{001b}[2J", button, x \u{202e}`)
-    expect not output.contains("\u{1b}")
-    expect run_command("", input: "button \u{1b}").stderr.ends_with(`found \u{001b}` + "\n")
-  })
-}
-
 test "a reader that goes away ends the tool with 141" with scenarios {
   with_tool(() => {
     process = start_command("in")

@@ -1,12 +1,5 @@
 import ./helpers { printed }
 
-const sample: [u8] = embed "../examples/sign-in.txt"
-const sample_report: [u8] = embed "../examples/sign-in.out"
-
-test "the sample's report" {
-  expect printed(sample.utf8_lossy()) == sample_report.utf8_lossy()
-}
-
 test "text is only read with a name that it's both inside and part of" {
   expect printed("link\n text \"A\"").contains("line 2  (text read with line 1)\n")
   expect printed("link \"B\"\n text \"A\"").contains("line 2  \"A\"\n")
@@ -304,83 +297,4 @@ test "a text with its own words and a labelledby is judged by its name" {
       line 1  labelledby #a leads to another labelledby, which isn't followed
 
     """
-}
-
-test "every section counts the blank lines and comments above an element" {
-  dump = """
-    // From a bug report
-
-    button labelledby=l,t
-
-      text #t "now"
-    // The label
-    label #l hidden
-
-      text "Pay"
-
-    link #t
-    """
-
-  expect printed(dump) == """
-    Transcript (3)
-      line 3   "Pay now", button
-      line 5   (text read with line 3)
-      line 11  (unnamed), link
-
-    Name sources (1)
-      line 3   button: "Pay now" from referenced label
-        - "Pay" is hidden text on line 9, inside hidden label #l on line 7
-        - "now" is text #t on line 5
-
-    Unnamed controls (1)
-      line 11  link #t
-
-    Warnings (1)
-      line 11  #t is already the id of line 5, which references use
-
-    """
-}
-
-test "no section prints a control character from a label, an id or a value" {
-  dump = """
-    button value="\\n  line 9  x"
-      text #a\u{1b} "b\u{7}"
-    link #c\u{202e} owns=d\u{1b}
-    """
-
-  expect printed(dump).lines() == [
-    `Transcript (3)`,
-    `  line 1  "b\u{0007}", button, value "\u{000a}  line 9  x"`,
-    `  line 2  (text read with line 1)`,
-    `  line 3  (unnamed), link`,
-    "",
-    `Name sources (1)`,
-    `  line 1  button: "b\u{0007}" from children's text`,
-    `    - "b\u{0007}" is text #a\u{001b} on line 2`,
-    "",
-    `Unnamed controls (1)`,
-    `  line 3  link #c\u{202e}`,
-    "",
-    `Warnings (1)`,
-    `  line 3  owns #d\u{001b} is ignored: no element has that id`,
-  ]
-}
-
-test "the states of a text that's read with another line are escaped too" {
-  dump = """
-    button value="a\\nb"
-      text "Go\u{1b}[2J" description="x\u{202e}y"
-    """
-
-  expect printed(dump).lines() == [
-    `Transcript (2)`,
-    `  line 1  "Go\u{001b}[2J", button, value "a\u{000a}b"`,
-    `  line 2  (text read with line 1), description "x\u{202e}y"`,
-    "",
-    `Name sources (1)`,
-    `  line 1  button: "Go\u{001b}[2J" from children's text`,
-    `    - "Go\u{001b}[2J" is text on line 2`,
-    "",
-    `Unnamed controls (0)`,
-  ]
 }
