@@ -2,9 +2,12 @@ import server/scenarios { CommandResult }
 import ./dump { parse_dump }
 import ./element { Element }
 import ./main as command
+import ./names { Names }
+import ./ownership { Ownership }
 import ./report { Report }
 import ./sections { whole_text }
 import ./shortening { MaxWords }
+import ./tree { Tree }
 
 // The whole report on a dump.
 pub fn printed(text: Str, max_words: MaxWords? = none) -> Text {
@@ -36,3 +39,10 @@ pub const keys_with_words = """
   braillelabel brailleroledescription colindextext description keyshortcuts placeholder
   roledescription rowindextext title value valuetext
   """
+
+// Returns the first element's name and its source.
+pub fn first_name(lines: [Str]) -> Text {
+  dump = parse_dump(lines.join("\n"))
+  name = Names(dump, Tree(Ownership(dump))).name(dump, 0) else return "no name"
+  "{name.text} ({name.source.description})"
+}

@@ -92,9 +92,3 @@ test "every role but a popup's or a tree item's adds to the words of what's arou
       .contains("line 1  \"A\", button\n")
   }
 }
-
-test "a value or a description doesn't name a control" {
-  attribute = each(`value="A"`, `description="A"`, "describedby=a")
-  expect printed("textbox {attribute}\ntext #a \"A\"")
-    .ends_with("\nUnnamed controls (1)\n  line 1  textbox\n")
-}
