@@ -1,7 +1,7 @@
 // How an attribute may be written.
 import server/scenarios { run_command }
+import ./element { Element }
 import ./helpers { keys_with_words, parsed, printed, problem, refused, with_tool }
-import ./element
 
 test "an attribute that can name an element needs a value" {
   key = each("alt", "for", "label", "labelledby", "placeholder", "title")
@@ -43,7 +43,7 @@ test "a bare alt, or a for with two ids, refuses the dump" with scenarios {
 
 test "for takes exactly one id, and is never a state" {
   expect parsed("label for={each("a", "#a", `" a "`)}")
-    == element.Element { line: 1, role: "label", label_for: "a" }
+    == Element { line: 1, role: "label", label_for: "a" }
   expect problem("label for={each(`"first last"`, "a,b", `""`)}") == "expected one id"
 }
 

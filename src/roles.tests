@@ -16,6 +16,8 @@ const containers = """
   timer toolbar tree treegrid
   """
 
+const all_roles = "{fields} {other_controls} {content} {containers}"
+
 test "every control with nothing to say is unnamed, unless it's hidden" {
   for role in "{fields} {other_controls}".words() {
     expect printed(role) == """
@@ -40,7 +42,7 @@ test "no other role is listed as unnamed, or is called unknown" {
 }
 
 test "every role but a container is named by its children, and only a field is warned of that" {
-  for role in "{fields} {other_controls} {content} {containers}".words() {
+  for role in all_roles.words() {
     output = printed("{role}\n text \"Go\"")
     is_named = not containers.words().has(role)
     expect output.contains("line 1  {role}: \"Go\" from children's text\n") == is_named
@@ -50,7 +52,7 @@ test "every role but a container is named by its children, and only a field is w
 }
 
 test "a title names any role, and a placeholder just a field, with a warning for a control" {
-  for role in "{fields} {other_controls} {content} {containers}".words() {
+  for role in all_roles.words() {
     is_field = fields.words().has(role)
     titled = printed("{role} title=A")
     expect titled.contains("line 1  {role}: \"A\" from title\n\n")
@@ -65,7 +67,7 @@ test "a title names any role, and a placeholder just a field, with a warning for
 }
 
 test "a label element can name just a field, and six other roles" {
-  for role in "{fields} {other_controls} {content} {containers}".words() {
+  for role in all_roles.words() {
     can_be_named = "{fields} button checkbox meter progressbar radio switch".words().has(role)
     named = "line 2  {role} #a: \"A\" from label element\n"
     expect printed("label \"A\"\n {role} #a").contains(named) == can_be_named
@@ -77,7 +79,7 @@ test "a label element can name just a field, and six other roles" {
 }
 
 test "every role but a popup's or a tree item's adds to the words of what's around it" {
-  for role in "{fields} {other_controls} {content} {containers}".words() {
+  for role in all_roles.words() {
     adds = not "menu listbox tree grid dialog treeitem".words().has(role)
     for around in ["button", "button labelledby=r\nnote #r hidden", "button #b\nlabel for=b"] {
       for words in [` "A"`, " title=A", "\n   text \"A\""] {
