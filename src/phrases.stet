@@ -93,7 +93,6 @@ pub fn Phrases.join(edit self, take parts: List<PhraseId>) -> PhraseId? {
   claim every other: Size { @has_own_phrase(other) == (old self).has_own_phrase(other) }
 
   spec pieces = joined(@spelled, parts)
-  proof joined_stays(@spelled, @spelled + [pieces], parts)
   match parts.size {
     0 => none
     1 => parts[0]  // This way, wrappers around a text add no steps to spelling it out.
