@@ -270,8 +270,8 @@ src/transcript_rules.stet and the top of src/labels.stet.
 These are only tested:
 - The input is read correctly. That covers which dumps are refused, what a line says, which parent it
   has, which words have nothing to say, and which spaces separate words.
-- The report is printed correctly, with the right headings, line numbers and wording. That includes
-  which states are spoken, and the escaping of control characters other than the line feed.
+- Each proved result is printed, under the right headings and with the right line numbers and wording.
+  That includes which states are spoken, and escaping control characters other than the line feed.
 - The warnings are the ones listed above.
 - The command line is read correctly, and the command stops with 141 if its reader goes away.
 - Large dumps are handled in reasonable time. Memory use is neither proved nor tested.
